@@ -1,0 +1,147 @@
+// The steps that plans are made of. Each one rearranges the whole grid, and can be undone exactly.
+
+// The place of a cell.
+pub data Point { x: i32, y: i32 }
+
+// A cell's place between two steps, where it may be far outside the range of a Point.
+pub data Stop { x: Wide, y: Wide }
+
+// Any Int that can be negated.
+pub type Wide = Int where it > Int.min_value()
+
+// A slope's fraction is counted in units of 1 / scale.
+pub const scale = 1 << 62
+
+// How far a shear slides each row or column past the one before: whole + fraction / scale cells.
+pub data Slope { whole: Wide, fraction: Fraction }
+
+pub type Fraction = Int where -scale < it < scale
+
+pub type Step =
+  | turn(Quarters)        // Each quarter takes the x axis to the y axis.
+  | mirror                // Negates x.
+  | slide_rows(Slope)     // Adds slope * y to x, rounded.
+  | slide_columns(Slope)  // Adds slope * x to y, rounded.
+
+pub type Quarters = Int where 1 <= it <= 3
+
+pub fn Slope.negated(self) -> Slope { Slope { whole: -@whole, fraction: -@fraction } }
+
+// How many cells the row or column with this number slides. Halves round away from zero, so that
+// the opposite slope slides it back by exactly as much.
+fn Slope.slide(self, line: Wide) -> i128 {
+  part = i128(@fraction) * line
+  i128(@whole) * line + ((part + scale / 2 - Int(part < 0)) >> 62)
+}
+
+// Returns none if the cell would leave the range of a Stop.
+pub fn Step.move(self, from: Stop) -> Stop? {
+  Stop { x, y } = from
+  match self {
+    :turn(1) => Stop { x: -y, y: x }
+    :turn(2) => Stop { x: -x, y: -y }
+    :turn(_) => Stop { x: y, y: -x }
+    :mirror => Stop { x: -x, y }
+    :slide_rows(slope) => Stop { x: try Wide.of(x + slope.slide(y)), y }
+    :slide_columns(slope) => Stop { x, y: try Wide.of(y + slope.slide(x)) }
+  }
+}
+
+pub fn Step.inverse(self) -> Step {
+  match self {
+    :turn(quarters) => :turn(4 - quarters)
+    :mirror => :mirror
+    :slide_rows(slope) => :slide_rows(slope.negated())
+    :slide_columns(slope) => :slide_columns(slope.negated())
+  }
+}
+
+// Takes a cell through all the steps. Returns none if its coordinates would overflow.
+pub fn move(steps: [Step], from: Point) -> Point? {
+  claim result == destination(steps, from)
+
+  var stop = from.stop()
+  for done, step in steps {
+    invariant last_stop(steps[done..], stop) == last_stop(steps, from.stop())
+
+    stop = try step.move(stop)
+  }
+
+  stop.point()
+}
+
+pub fn inverse(steps: [Step]) -> List<Step> {
+  claim are_inverses(steps, result)
+
+  steps.reversed().map(step => step.inverse())
+}
+
+internal fn Point.stop(self) -> Stop { Stop { x: @x, y: @y } }
+
+pub fn Stop.point(self) -> Point? { Point { x: try i32.of(@x), y: try i32.of(@y) } }
+
+pub spec fn last_stop(steps: [Step], from: Stop) -> Stop? {
+  if steps.size == 0 { return from }
+  last_stop(steps[1..], try steps[0].move(from))
+}
+
+pub spec fn destination(steps: [Step], from: Point) -> Point? {
+  (try last_stop(steps, from.stop())).point()
+}
+
+pub spec fn are_inverses(forth: [Step], back: [Step]) -> Bool {
+  back.size == forth.size
+    and every i in 0..forth.size { back[forth.size - 1 - i] == forth[i].inverse() }
+}
+
+pub proof fn inverse_restores(forth: [Step], back: [Step], from: Point, to: Point) {
+  require are_inverses(forth, back), destination(forth, from) == to
+
+  claim destination(back, to) == from
+
+  retraces(forth, back, from.stop(), to.stop())
+}
+
+pub proof fn never_collide(steps: [Step], a: Point, b: Point) {
+  require destination(steps, a) is not none, destination(steps, a) == destination(steps, b)
+
+  claim a == b
+
+  stay_apart(steps, a.stop(), b.stop())
+}
+
+proof fn step_is_undone(step: Step, from: Stop) {
+  claim if step.move(from) is some(to) { step.inverse().move(to) == from }
+}
+
+proof fn stay_apart(steps: [Step], a: Stop, b: Stop) {
+  require last_stop(steps, a) is not none, last_stop(steps, a) == last_stop(steps, b)
+
+  claim a == b
+
+  if steps.size > 0 and steps[0].move(a) is some(next_a) and steps[0].move(b) is some(next_b) {
+    stay_apart(steps[1..], next_a, next_b)
+  }
+}
+
+proof fn retraces(forth: [Step], back: [Step], from: Stop, to: Stop) {
+  require are_inverses(forth, back), last_stop(forth, from) == to
+
+  claim last_stop(back, to) == from
+
+  if forth.size > 0 and forth[0].move(from) is some(next) {
+    retraces(forth[1..], back[..back.size - 1], next, to)
+    step_is_undone(forth[0], from)
+    ends_with_last_step(back, to, next)
+  }
+}
+
+proof fn ends_with_last_step(steps: [Step], from: Stop, before_last: Stop) {
+  require steps.size > 0, last_stop(steps[..steps.size - 1], from) == before_last
+
+  claim last_stop(steps, from) == steps[steps.size - 1].move(before_last)
+
+  if steps.size > 1 and steps[0].move(from) is some(next) {
+    ends_with_last_step(steps[1..], next, before_last)
+  }
+}
