@@ -56,6 +56,16 @@ pub fn Step.inverse(self) -> Step {
   }
 }
 
+// The most that rounding can move a cell in this step, in units of 1 / scale.
+pub fn Step.max_rounding(self) -> Int {
+  claim every from: Stop { -result <= @rounding(from) <= result }
+
+  match self {
+    :turn(_) | :mirror => 0
+    :slide_rows(slope) | :slide_columns(slope) => if slope.fraction == 0 { 0 } else { scale / 2 }
+  }
+}
+
 // Takes a cell through all the steps. Returns none if its coordinates would overflow.
 pub fn move(steps: [Step], from: Point) -> Point? {
   claim result == destination(steps, from)
@@ -79,6 +89,17 @@ pub fn inverse(steps: [Step]) -> List<Step> {
 internal fn Point.stop(self) -> Stop { Stop { x: @x, y: @y } }
 
 pub fn Stop.point(self) -> Point? { Point { x: try i32.of(@x), y: try i32.of(@y) } }
+
+pub spec fn Slope.scaled(self) -> Int { @whole * scale + @fraction }
+
+// How much further this step slides a cell than an unrounded shear would, in units of 1 / scale.
+pub spec fn Step.rounding(self, from: Stop) -> Int {
+  match self {
+    :turn(_) | :mirror => 0
+    :slide_rows(slope) => slope.slide(from.y) * scale - slope.scaled() * from.y
+    :slide_columns(slope) => slope.slide(from.x) * scale - slope.scaled() * from.x
+  }
+}
 
 pub spec fn last_stop(steps: [Step], from: Stop) -> Stop? {
   if steps.size == 0 { return from }
