@@ -2,6 +2,9 @@
 
 pub module
 
+import ./matrix
 import ./steps
 
 pub type Point = steps.Point
+pub type Matrix = matrix.Matrix
+pub type BadMap = matrix.BadMap

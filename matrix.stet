@@ -1,0 +1,89 @@
+// The linear maps that plans approximate.
+
+import big { Integer }
+import ./bound { Form, Ideal }
+import ./steps { scale }
+
+// Takes (x, y) to (xx * x + xy * y, yx * x + yy * y).
+pub data Matrix { xx: F64, xy: F64, yx: F64, yy: F64 }
+
+// Why an angle or a matrix has no plan.
+pub type BadMap =
+  | not_finite
+  | changes_area(F64)  // This holds the determinant.
+  | too_steep          // It takes a neighbor of (0, 0) out of the range of a Point.
+
+BadMap is Shown {
+  fn text(self) -> Text {
+    match self {
+      :not_finite => "the angle or the matrix isn't finite"
+      :changes_area(determinant) => "the matrix's determinant is {determinant}, and not 1 or -1"
+      :too_steep => "the matrix has an entry that's too large for 32-bit coordinates"
+    }
+  }
+}
+
+// Turns the x axis toward the y axis. Every multiple of 90 degrees is exact.
+pub fn Matrix.rotation(degrees: F64) -> Matrix {
+  // These two reductions lose nothing. Taking a negative angle modulo 360 would round it.
+  angle = degrees.abs().floor_mod(360.0)
+  quarters = (angle / 90.0).round()
+  rest = (angle - quarters * 90.0).to_radians()
+
+  var cos = rest.cos(), sin = rest.sin()
+  for quarter in 0..4 {
+    if F64(quarter) < quarters { (cos, sin) = (-sin, cos) }
+  }
+
+  if degrees < 0.0 { sin = -sin }
+  Matrix { xx: cos, xy: -sin, yx: sin, yy: cos }
+}
+
+// The factor by which it scales areas, which is negative for a reflection.
+pub fn Matrix.determinant(self) -> F64 {
+  // The products may nearly cancel, so this puts back what rounding took from the second.
+  cross = @xy * @yx
+  @xx.mul_add(@yy, -cross) - @xy.mul_add(@yx, -cross)
+}
+
+// Scales the matrix evenly so that it preserves area, as one with rounded entries such as 0.866
+// doesn't quite. If the determinant is 0, the result isn't finite.
+pub fn Matrix.normalized(self) -> Matrix {
+  size = @determinant().abs().sqrt()
+  Matrix { xx: @xx / size, xy: @xy / size, yx: @yx / size, yy: @yy / size }
+}
+
+internal fn Matrix.problem(self) -> BadMap? {
+  if not @entries().all(entry => entry.is_finite()) { return :not_finite }
+  if @entries().any(entry => entry.abs() > F64(i32.max_value())) { return :too_steep }
+
+  // Only the noise of floats is let through. Shears keep area exactly, so any more would grow into
+  // whole cells of error far from the origin. The cap keeps out large, nearly singular matrices.
+  noise = min(1e-12 * ((@xx * @yy).abs() + (@xy * @yx).abs()), 0.01)
+  determinant = @determinant()
+  if (determinant.abs() - 1.0).abs() > noise { return :changes_area(determinant) }
+  none
+}
+
+// The inverse of a matrix that preserves area, which takes no rounding to work out.
+internal fn Matrix.inverse(self) -> Matrix {
+  sign = @determinant().sign()
+  Matrix { xx: sign * @yy, xy: -sign * @xy, yx: -sign * @yx, yy: sign * @xx }
+}
+
+internal fn Matrix.is_whole(self) -> Bool { @entries().all(entry => entry == entry.round()) }
+
+// The same map for exact arithmetic, with each entry cut to 62 binary places.
+internal fn Matrix.ideal(self) -> Ideal {
+  Ideal { x: form(@xx, @xy), y: form(@yx, @yy), unit: Integer.from_int(scale) }
+}
+
+fn form(per_x: F64, per_y: F64) -> Form {
+  Form { per_x: scaled(per_x), per_y: scaled(per_y), offset: Integer.from_int(0) }
+}
+
+fn scaled(entry: F64) -> Integer {
+  Integer.from_float(entry * F64(scale)) else panic("a plan's matrix is finite")
+}
+
+fn Matrix.entries(self) -> [F64; 4] { [@xx, @xy, @yx, @yy] }

@@ -1,0 +1,50 @@
+fn of(xx: F64, xy: F64, yx: F64, yy: F64) -> Matrix { Matrix { xx, xy, yx, yy } }
+
+test "multiples of 90 degrees are exact, however many turns they make" {
+  turns = 360.0 * each(0.0, 1.0, -1.0, 1e12, -1e12)
+  expect Matrix.rotation(turns) == of(1.0, 0.0, 0.0, 1.0)
+  expect Matrix.rotation(turns + 90.0) == of(0.0, -1.0, 1.0, 0.0)
+  expect Matrix.rotation(turns + 180.0) == of(-1.0, 0.0, 0.0, -1.0)
+  expect Matrix.rotation(turns + 270.0) == of(0.0, 1.0, -1.0, 0.0)
+}
+
+test "a huge angle is reduced exactly" {
+  // 2^1000 leaves 16 when it's divided by 360.
+  expect Matrix.rotation(F64(2).powi(1000)) == Matrix.rotation(16.0)
+}
+
+test "a rotation has the sine and cosine of its angle" {
+  degrees = F64(each(-50..50)) * 7.3
+  rotation = Matrix.rotation(degrees)
+  expect (rotation.xx - degrees.to_radians().cos()).abs() < 2e-15
+  expect (rotation.yx - degrees.to_radians().sin()).abs() < 2e-15
+  expect rotation.inverse() == Matrix.rotation(-degrees)
+}
+
+test "every finite angle is accepted, and no other" (degrees: F64) {
+  problem = Matrix.rotation(degrees).problem()
+  expect if degrees.is_finite() { problem is none } else { problem == :not_finite }
+}
+
+test "only a matrix that preserves area is accepted" {
+  expect of(3.0, 0.0, 0.0, 1.0 / 3.0).problem() is none
+  expect of(0.0, 1.0, 1.0, 0.0).problem() is none
+  expect of(2.0, 0.0, 0.0, 1.0).problem() == :changes_area(2.0)
+  expect of(0.0, 0.0, 0.0, 0.0).problem() == :changes_area(0.0)
+  expect of(1e9, 1e9, 1e9, 1e9).problem() == :changes_area(0.0)
+  expect of(1.0, each(F64.nan(), F64.infinity()), 0.0, 1.0).problem() == :not_finite
+  expect of(1.0, 3e9, 0.0, 1.0).problem() == :too_steep
+}
+
+test "the determinant survives products that are too large for a float to hold exactly" {
+  expect of(1836311903.0, 1134903170.0, 1134903170.0, 701408733.0).determinant() == -1.0
+}
+
+test "a matrix with rounded entries is accepted once it's normalized" {
+  rough = of(0.866, -0.5, 0.5, 0.866)
+  expect rough.problem() is :changes_area(_)
+  expect rough.normalized().problem() is none
+  expect of(1.0, 2.0, 2.0, 4.0).normalized().problem() == :not_finite
+}
+
+expect of(1.0, 2.0, 1.0, 1.0).inverse() == of(-1.0, 2.0, 1.0, -1.0)
