@@ -27,6 +27,8 @@ pub type Quarters = Int where 1 <= it <= 3
 
 pub fn Slope.negated(self) -> Slope { Slope { whole: -@whole, fraction: -@fraction } }
 
+pub fn Slope.float(self) -> F64 { F64(@whole) + F64(@fraction) / F64(scale) }
+
 // How many cells the row or column with this number slides. Halves round away from zero, so that
 // the opposite slope slides it back by exactly as much.
 fn Slope.slide(self, line: Wide) -> i128 {

@@ -1,0 +1,82 @@
+// Proposes ways to make a matrix out of steps. This uses floats, and nothing has to trust it: any
+// steps can be undone, and bound.stet measures what they really do.
+
+import ./matrix { Matrix }
+import ./steps { Fraction, Slope, Step, Wide, scale }
+
+// A slope this close to a whole number is taken for it, since a whole slope never rounds. Across
+// the range of a Point, the difference adds up to about 0.002 of a cell.
+const slope_noise = 1e-12
+
+// Returns at least one factoring, if the matrix has no problem. Its steps are in the order that a
+// cell takes them.
+pub fn factorings(matrix: Matrix) -> List<List<Step>> {
+  var start = List<Step>(), rest = matrix
+  if matrix.determinant() < 0.0 {
+    start.push(:mirror)
+    rest = Matrix { ..matrix, xx: -matrix.xx, yx: -matrix.yx }
+  }
+
+  shears_and_turn(rest).map(ending => start + ending)
+}
+
+// Three shears, beginning with either rows or columns, and then each of the four turns.
+fn shears_and_turn(matrix: Matrix) -> List<List<Step>> {
+  var found = List<List<Step>>(), rest = matrix
+  for quarters in 0..4 {
+    turn: List<Step> = if quarters == 0 { [] } else { [:turn(quarters)] }
+    if three_slopes(rest) is some((first, middle, last)) {
+      found.push(moving([:slide_rows(first), :slide_columns(middle), :slide_rows(last)]) + turn)
+    }
+
+    if three_slopes(with_axes_swapped(rest)) is some((first, middle, last)) {
+      found.push(moving([:slide_columns(first), :slide_rows(middle), :slide_columns(last)]) + turn)
+    }
+
+    // This is what's left for the shears if one more quarter follows them.
+    rest = Matrix { xx: rest.yx, xy: rest.yy, yx: -rest.xx, yy: -rest.xy }
+  }
+
+  found
+}
+
+// The slopes by which to slide rows, columns and rows again. Multiplying those shears out gives
+//
+//     xx = 1 + last * middle     xy = last + first * xx
+//     yx = middle                yy = 1 + first * middle
+//
+// If middle is 0 and xx isn't 1 there's no answer, and what this returns loses on its error bound.
+fn three_slopes(matrix: Matrix) -> (Slope, Slope, Slope)? {
+  middle = without_noise(matrix.yx)
+  last = if middle == 0.0 { 0.0 } else { without_noise((matrix.xx - 1.0) / middle) }
+
+  // Two equations give first, and the one with the larger divisor is the more accurate.
+  first = if matrix.xx.abs() > middle.abs() {
+    (matrix.xy - last) / matrix.xx
+  } else {
+    (matrix.yy - 1.0) / middle
+  }
+
+  (try slope_of(without_noise(first)), try slope_of(middle), try slope_of(last))
+}
+
+fn with_axes_swapped(matrix: Matrix) -> Matrix {
+  Matrix { xx: matrix.yy, xy: matrix.yx, yx: matrix.xy, yy: matrix.xx }
+}
+
+fn without_noise(slope: F64) -> F64 {
+  if (slope - slope.round()).abs() < slope_noise { slope.round() } else { slope }
+}
+
+// Returns none if the slope is too steep to hold, or isn't a number.
+fn slope_of(slope: F64) -> Slope? {
+  whole = try slope.to_int()
+  fraction = try ((slope - slope.trunc()) * F64(scale)).to_int()
+  Slope { whole: try Wide.of(whole), fraction: try Fraction.of(fraction) }
+}
+
+// Leaves out the shears that slide nothing.
+fn moving(shears: [Step]) -> List<Step> {
+  level = Slope { whole: 0, fraction: 0 }
+  shears.filter(shear => shear != :slide_rows(level) and shear != :slide_columns(level))
+}
