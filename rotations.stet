@@ -3,8 +3,12 @@
 pub module
 
 import ./matrix
+import ./plan
 import ./steps
 
 pub type Point = steps.Point
 pub type Matrix = matrix.Matrix
+pub type Plan = plan.Plan
+
 pub type BadMap = matrix.BadMap
+pub type Overflow = plan.Overflow

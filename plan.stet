@@ -1,0 +1,84 @@
+// Chooses the steps for a map, and says how well they follow it.
+
+import big { Integer }
+import ./bound { is_bound, precision, squared_error }
+import ./factor { factorings }
+import ./matrix { BadMap, Matrix }
+import ./steps { Point, Step, are_inverses, destination, inverse, move }
+
+// A way to move every cell of the grid to a place of its own, near where a matrix would put it.
+pub type Plan { pub readonly matrix: Matrix, steps: List<Step>, squared_error: Integer }
+  claim is_bound(@squared_error.value(), @steps, @matrix.ideal())
+
+// The cell at `from` would get a coordinate that doesn't fit in an i32.
+pub data Overflow { from: Point }
+
+Overflow is Shown {
+  fn text(self) -> Text { "the cell at ({@from.x}, {@from.y}) would move out of range" }
+}
+
+// Plans a rotation about (0, 0). A positive angle turns the x axis toward the y axis, which is
+// clockwise on a screen where y grows downward.
+pub fn Plan.rotation(degrees: F64) -> Plan fails BadMap { Plan.of(Matrix.rotation(degrees)) }
+
+// Plans a linear map whose determinant is 1 or -1, by the factoring with the smallest max_error.
+pub fn Plan.of(matrix: Matrix) -> Plan fails BadMap {
+  claim fails == (matrix.problem() is not none)
+  claim if succeeds { identical(result.matrix, matrix) }
+
+  if matrix.problem() is some(problem) { fail problem }
+  plans = factorings(matrix).map(steps => measured(matrix, steps))
+  plans.min_by(plan => (plan.max_error(), plan.steps.size))
+    else panic("the shears fit when the largest entry is the middle slope")
+}
+
+fn measured(matrix: Matrix, take steps: List<Step>) -> Plan {
+  Plan { matrix, squared_error: squared_error(steps, matrix.ideal()), steps }
+}
+
+// The plan that puts every cell back exactly. Planning the inverse matrix afresh may not.
+pub fn Plan.inverse(self) -> Plan {
+  claim result.undoes(self)
+
+  measured(@matrix.inverse(), inverse(@steps))
+}
+
+// No cell lands farther than this, in a straight line, from where the matrix would put it. It's
+// rounded up to four decimal places, and is 0 only if the plan is exact.
+pub fn Plan.max_error(self) -> F64 {
+  if @squared_error.is_zero() and @matrix.is_whole() { return 0.0 }
+  squared = @squared_error.to_float() else panic("a few steps can't make so large an error")
+  distance = (squared / F64(precision)).sqrt()
+
+  // The margins cover this line's own floats, and a sine or cosine whose last bit is wrong, which
+  // shifts the farthest Point by about 1e-6. Rounding up also lets equally good factorings tie.
+  ((distance * (1.0 + 1e-12) + 1e-5) * 1e4).ceil() / 1e4
+}
+
+// Returns where one cell goes.
+pub fn Plan.move(self, from: Point) -> Point fails Overflow {
+  claim if @destination(from) is some(to) { succeeds and result == to } else { fails }
+
+  move(@steps, from) else fail Overflow { from }
+}
+
+// Lists the steps, in the order that a cell takes them.
+pub Plan is Shown {
+  fn text(self) -> Text {
+    if @steps.is_empty() { "stay in place" } else { @steps.map(describe).join(", ") }
+  }
+}
+
+fn describe(step: Step) -> Text {
+  match step {
+    :turn(quarters) => "turn {quarters * 90} degrees"
+    :mirror => "mirror x"
+    :slide_rows(slope) => "slide rows by {slope.float().to_fixed(4)}"
+    :slide_columns(slope) => "slide columns by {slope.float().to_fixed(4)}"
+  }
+}
+
+// Where a cell goes, or none if it's refused.
+pub spec fn Plan.destination(self, from: Point) -> Point? { destination(@steps, from) }
+
+internal spec fn Plan.undoes(self, other: Plan) -> Bool { are_inverses(other.steps, @steps) }

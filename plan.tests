@@ -1,0 +1,73 @@
+fn at(x: i32, y: i32) -> Point { Point { x, y } }
+
+fn plan_of(xx: F64, xy: F64, yx: F64, yy: F64) -> Plan { Plan.of(Matrix { xx, xy, yx, yy }) }
+
+test "a quarter turn is one step, with no error" {
+  expect "{Plan.rotation(0.0)}" == "stay in place"
+  expect "{Plan.rotation(-90.0)}" == "turn 270 degrees"
+  plan = Plan.rotation(90.0 * F64(each(-9..10)))
+  expect plan.max_error() == 0.0 and plan.inverse().max_error() == 0.0
+}
+
+test "a quarter turn moves each cell to its exact place" (x: i32, y: i32) {
+  if x == i32.min_value() or y == i32.min_value() {
+    expect Plan.rotation(180.0).move(at(x, y)) fails Overflow { .. }
+    return
+  }
+
+  expect Plan.rotation(90.0).move(at(x, y)) == at(-y, x)
+  expect Plan.rotation(180.0).move(at(x, y)) == at(-x, -y)
+  expect Plan.rotation(270.0).move(at(x, y)) == at(y, -x)
+}
+
+// Worked out separately, the usual shears for 30 degrees can miss by 1.0959, and those for -60
+// degrees by 1.0774. So the nearest quarter turn isn't always the best one.
+test "30 degrees is planned as -60 degrees and a quarter turn" {
+  shears = "slide rows by 0.5774, slide columns by -0.8660, slide rows by 0.5774"
+  expect "{Plan.rotation(30.0)}" == "{shears}, turn 90 degrees"
+  expect "{Plan.rotation(210.0)}" == "{shears}, turn 270 degrees"
+  expect Plan.rotation(30.0).max_error() == 1.0774
+  expect Plan.rotation(30.0).move(at(100, 0)) == at(87, 50)
+}
+
+test "no rotation states an error of more than 1.12 cells" {
+  nudge = each(0.0, 1e-13, 1e-9, 1e-6, 1e-3, 0.5)
+  expect Plan.rotation(F64(each(-24..24)) * 7.5 + nudge).max_error() <= 1.12
+}
+
+test "an angle that only just misses a quarter turn isn't called exact" {
+  expect Plan.rotation(each(1e-30, 90.00000000000001)).max_error() > 0.0
+}
+
+test "the chosen factoring has the smallest stated error" {
+  matrix = each(
+    Matrix.rotation(50.0),
+    Matrix.rotation(179.0),
+    Matrix { xx: 3.0, xy: 0.0, yx: 0.0, yy: 1.0 / 3.0 },
+    Matrix { xx: 0.3, xy: 2.0, yx: 0.8, yy: 2.0 },
+  )
+
+  errors = factorings(matrix).map(steps => measured(matrix, steps).max_error())
+  expect Plan.of(matrix).max_error() == errors.min()
+  expect errors.min() != errors.max()
+}
+
+test "a reflection across an axis or a diagonal is exact" {
+  swap = plan_of(0.0, 1.0, 1.0, 0.0)
+  expect swap.max_error() == 0.0 and swap.move(at(2, 7)) == at(7, 2)
+  flip = plan_of(1.0, 0.0, 0.0, -1.0)
+  expect flip.max_error() == 0.0 and flip.move(at(2, 7)) == at(2, -7)
+}
+
+test "a bad map is refused" {
+  expect Plan.rotation(F64.nan()) fails :not_finite
+  expect plan_of(2.0, 0.0, 0.0, 2.0) fails :changes_area(_)
+  expect plan_of(1e10, 0.0, 0.0, 1e-10) fails :too_steep
+}
+
+test "a cell is refused just where it would leave the range" {
+  shear = plan_of(1.0, 1.0, 0.0, 1.0)
+  expect shear.move(at(i32.max_value() - 1, 1)) == at(i32.max_value(), 1)
+  expect shear.move(at(i32.max_value(), 1)) fails Overflow { from: Point { y: 1, .. } }
+  expect Plan.rotation(45.0).move(at(2_000_000_000, 2_000_000_000)) fails Overflow { .. }
+}
