@@ -17,7 +17,33 @@ pub fn factorings(matrix: Matrix) -> List<List<Step>> {
     rest = Matrix { ..matrix, xx: -matrix.xx, yx: -matrix.yx }
   }
 
-  shears_and_turn(rest).map(ending => start + ending)
+  // Each stage competes, because straightening also magnifies the noise in the matrix's floats.
+  var found = List<List<Step>>()
+  loop {
+    for ending in shears_and_turn(rest) { found.push(start + ending) }
+    (shear, straighter) = straightened(rest) else return found
+    start.push(shear)
+    rest = straighter
+  }
+}
+
+// Splits off a whole shear that leaves the matrix's columns shorter, or returns none if there isn't
+// one. Rounding errors are stretched along those columns, and a whole shear adds none of its own.
+//
+// This is Lagrange's lattice reduction. Like Euclid's algorithm it ends within a few dozen stages,
+// and it takes a matrix of whole numbers all the way down to a turn.
+fn straightened(matrix: Matrix) -> (Step, Matrix)? {
+  if shortened(matrix) is some((slope, rest)) { return (:slide_rows(slope), rest) }
+  (slope, rest) = try shortened(with_axes_swapped(matrix))
+  (:slide_columns(slope), with_axes_swapped(rest))
+}
+
+// Takes from the second column the multiple of the first that leaves it shortest.
+fn shortened(matrix: Matrix) -> (Slope, Matrix)? {
+  Matrix { xx, xy, yx, yy } = matrix
+  times = ((xx * xy + yx * yy) / (xx * xx + yx * yx)).round()
+  rest = Matrix { xx, xy: xx.mul_add(-times, xy), yx, yy: yx.mul_add(-times, yy) }
+  if rest.xy.hypot(rest.yy) < xy.hypot(yy) { (try slope_of(times), rest) } else { none }
 }
 
 // Three shears, beginning with either rows or columns, and then each of the four turns.

@@ -48,3 +48,9 @@ test "a shear or a turn can be a single step" {
   expect factorings(Matrix.rotation(-90.0)).has([:turn(3)])
   expect factorings(Matrix { xx: 6e-17, xy: -1.0, yx: 1.0, yy: 6e-17 }).has([:turn(1)])
 }
+
+test "a skewed matrix is also factored after whole shears" {
+  skewed = Matrix { xx: 2.0, xy: 7.0, yx: 3.0, yy: 11.0 }
+  whole = factorings(skewed).filter(steps => steps.all(step => step.max_rounding() == 0))
+  expect whole.any(steps => product(steps) == skewed)
+}

@@ -71,3 +71,27 @@ test "a cell is refused just where it would leave the range" {
   expect shear.move(at(i32.max_value(), 1)) fails Overflow { from: Point { y: 1, .. } }
   expect Plan.rotation(45.0).move(at(2_000_000_000, 2_000_000_000)) fails Overflow { .. }
 }
+
+test "a matrix of whole numbers is exact" (slopes: [i8; 4], is_mirrored: Bool) {
+  var xx = if is_mirrored { -1 } else { 1 }, xy = 0, yx = 0, yy = 1
+  for slope in slopes {
+    (xx, xy, yx, yy) = (yx + slope * xx, yy + slope * xy, -xx, -xy)
+  }
+
+  plan = plan_of(F64(xx), F64(xy), F64(yx), F64(yy))
+  expect plan.max_error() == 0.0 and plan.inverse().max_error() == 0.0
+  expect plan.move(at(3, -2)) == at(i32(3 * xx - 2 * xy), i32(3 * yx - 2 * yy))
+}
+
+test "the largest Fibonacci matrix, which takes the most whole shears, is exact" {
+  plan = plan_of(1836311903.0, 1134903170.0, 1134903170.0, 701408733.0)
+  expect plan.max_error() == 0.0 and plan.steps.size < 30
+  expect plan.move(at(1, 0)) == at(1836311903, 1134903170)
+  expect plan.move(at(701408733, -1134903170)) == at(-1, 0)
+}
+
+test "a rotation after a steep whole shear is as accurate as the rotation alone" {
+  turn = Matrix.rotation(20.0)
+  plan = plan_of(turn.xx, 50.0 * turn.xx + turn.xy, turn.yx, 50.0 * turn.yx + turn.yy)
+  expect plan.max_error() < Plan.of(turn).max_error() + 0.001
+}
