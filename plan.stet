@@ -4,7 +4,9 @@ import big { Integer }
 import ./bound { is_bound, precision, squared_error }
 import ./factor { factorings }
 import ./matrix { BadMap, Matrix }
-import ./steps { Point, Step, are_inverses, destination, inverse, move }
+import ./steps {
+  Point, Step, are_inverses, destination, inverse, inverse_restores, move, never_collide,
+}
 
 // A way to move every cell of the grid to a place of its own, near where a matrix would put it.
 pub type Plan { pub readonly matrix: Matrix, steps: List<Step>, squared_error: Integer }
@@ -58,6 +60,7 @@ pub fn Plan.max_error(self) -> F64 {
 // Returns where one cell goes.
 pub fn Plan.move(self, from: Point) -> Point fails Overflow {
   claim if @destination(from) is some(to) { succeeds and result == to } else { fails }
+  claim if succeeds { @is_near(from, result) }
 
   move(@steps, from) else fail Overflow { from }
 }
@@ -81,4 +84,26 @@ fn describe(step: Step) -> Text {
 // Where a cell goes, or none if it's refused.
 pub spec fn Plan.destination(self, from: Point) -> Point? { destination(@steps, from) }
 
-internal spec fn Plan.undoes(self, other: Plan) -> Bool { are_inverses(other.steps, @steps) }
+// Whether this is the inverse of the other plan.
+pub spec fn Plan.undoes(self, other: Plan) -> Bool { are_inverses(other.steps, @steps) }
+
+// Whether `to` is within the plan's error bound of where its matrix would put `from`.
+pub spec fn Plan.is_near(self, from: Point, to: Point) -> Bool {
+  @matrix.ideal().is_near(from.stop(), to.stop(), @squared_error.value())
+}
+
+pub proof fn keeps_apart(plan: Plan, a: Point, b: Point) {
+  require plan.destination(a) is not none, plan.destination(a) == plan.destination(b)
+
+  claim a == b
+
+  never_collide(plan.steps, a, b)
+}
+
+pub proof fn moves_back(plan: Plan, back: Plan, from: Point, to: Point) {
+  require back.undoes(plan), plan.destination(from) == to
+
+  claim back.destination(to) == from
+
+  inverse_restores(plan.steps, back.steps, from, to)
+}

@@ -1,0 +1,118 @@
+// These try the rules through the public calls, and work out ideal positions without the package.
+
+import big { Integer }
+import random
+
+// Near the origin, spread over the whole range, and at its corners.
+fn sample_points(seed: Int) -> List<Point> {
+  var rng = random.new(seed), points = List<Point>()
+  for bits in 1..=32 {
+    for _ in 0..4 {
+      x = rng.below(1 << bits) - (1 << (bits - 1))
+      y = rng.below(1 << bits) - (1 << (bits - 1))
+      points.push(Point { x: i32(x), y: i32(y) })
+    }
+  }
+
+  edges = [i32.min_value(), 0, i32.max_value()]
+  points + edges.flat_map(x => edges.map(y => Point { x, y }))
+}
+
+// per_x * x + per_y * y - target, rounded only at the end.
+fn gap(per_x: F64, per_y: F64, from: Point, target: i32) -> F64 {
+  sum = exactly(per_x).mul_int(from.x).add(exactly(per_y).mul_int(from.y))
+  (sum.sub(exactly(F64(target))).to_float() else panic("it's finite")).ldexp(-200)
+}
+
+fn exactly(n: F64) -> Integer { Integer.from_float(n.ldexp(200)) else panic("it's finite") }
+
+fn miss(ideal: Matrix, from: Point, to: Point) -> F64 {
+  gap(ideal.xx, ideal.xy, from, to.x).hypot(gap(ideal.yx, ideal.yy, from, to.y))
+}
+
+fn check_rules(forth: Plan, ideal: Matrix, points: [Point]) {
+  back = forth.inverse()
+  error = forth.max_error()
+  for from in points {
+    to = forth.move(from) catch _ {
+      // Only a cell that might land outside the range may be refused.
+      reach = max(gap(ideal.xx, ideal.xy, from, 0).abs(), gap(ideal.yx, ideal.yy, from, 0).abs())
+      expect reach + error >= F64(1 << 31)
+      continue
+    }
+
+    expect miss(ideal, from, to) <= error
+    expect back.move(to) == from
+    expect miss(back.matrix, to, from) <= back.max_error()
+  }
+}
+
+fn textbook_rotation(degrees: F64) -> Matrix {
+  radians = degrees.to_radians()
+  Matrix { xx: radians.cos(), xy: -radians.sin(), yx: radians.sin(), yy: radians.cos() }
+}
+
+fn product(a: Matrix, b: Matrix) -> Matrix {
+  Matrix {
+    xx: a.xx * b.xx + a.xy * b.yx,
+    xy: a.xx * b.xy + a.xy * b.yy,
+    yx: a.yx * b.xx + a.yy * b.yx,
+    yy: a.yx * b.xy + a.yy * b.yy,
+  }
+}
+
+type Hundredths = Int where -36_000 <= it <= 36_000
+type Stretch = Int where 1 <= it <= 1_000_000
+
+test "a rotation keeps the rules" (angle: Hundredths, seed: u16) {
+  degrees = F64(angle) / 100.0
+  ideal = if angle % 9000 == 0 { Matrix.rotation(degrees) } else { textbook_rotation(degrees) }
+  check_rules(Plan.rotation(degrees), ideal, sample_points(seed))
+}
+
+// Every map that preserves area is a rotation, a squeeze and another rotation, and maybe a mirror.
+test "any map keeps the rules" (
+  before: Hundredths,
+  stretch: Stretch,
+  after: Hundredths,
+  is_mirrored: Bool,
+  seed: u16,
+) {
+  xx = F64(stretch) / 10.0
+  squeeze = Matrix { xx, xy: 0.0, yx: 0.0, yy: (if is_mirrored { -1.0 } else { 1.0 }) / xx }
+  squeezed = product(squeeze, Matrix.rotation(F64(before) / 100.0))
+  ideal = product(Matrix.rotation(F64(after) / 100.0), squeezed)
+  check_rules(Plan.of(ideal), ideal, sample_points(seed))
+}
+
+test "the steepest and the slightest maps keep the rules" {
+  size = each(2147483647.0, 2147483646.5, 123456789.1, 1.0000000001, 1.0)
+  slight = each(0.0, 1e-300, 1e-13, 3e-10)
+  ideal = each(
+    Matrix { xx: size, xy: slight, yx: 0.0, yy: 1.0 / size },
+    Matrix { xx: slight, xy: -size, yx: 1.0 / size, yy: 0.0 },
+    Matrix { xx: 1.0, xy: 0.0, yx: size * (1.0 - slight), yy: -1.0 },
+    Matrix { xx: size, xy: size, yx: 0.0, yy: 1.0 / size },
+    Matrix { xx: 1.0, xy: slight, yx: 0.0, yy: 1.0 },
+  )
+
+  check_rules(Plan.of(ideal), ideal, sample_points(1))
+}
+
+test "the stated distance is nearly reached, and no two cells land together" {
+  degrees = each(7.0, 30.5, 44.0, 100.0, -161.0)
+  rotation = Plan.rotation(degrees)
+  ideal = textbook_rotation(degrees)
+  var worst = 0.0, taken = Set<Point>()
+  for y in -50..50 {
+    for x in -50..50 {
+      from = Point { x: i32(x), y: i32(y) }
+      to = rotation.move(from)
+      taken.add(to)
+      worst = max(worst, miss(ideal, from, to))
+    }
+  }
+
+  expect taken.size == 10_000
+  expect 0.85 * rotation.max_error() < worst <= rotation.max_error()
+}
