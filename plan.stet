@@ -65,6 +65,64 @@ pub fn Plan.move(self, from: Point) -> Point fails Overflow {
   move(@steps, from) else fail Overflow { from }
 }
 
+// Moves cells that hold values of any type, and keeps their order. If one is refused, all are.
+pub fn Plan.move_cells<T: Owned>(self, take cells: Map<Point, T>) -> Map<Point, T> fails Overflow {
+  claim fails == any from, _ in old cells { @destination(from) is none }
+  claim if succeeds { result.size == old cells.size }
+  claim if succeeds {
+    every from, value in old cells {
+      @destination(from) is some(to) and identical(result.get(to), some(value))
+    }
+  }
+
+  var moved = Map<Point, T>()
+  moved.reserve(cells.size)
+  entries = cells.into_list()
+  spec all = entries
+  for done, (from, value) in take entries {
+    invariant moved.size == done
+    invariant every i in 0..done {
+      @destination(all[i].0) == moved.key_at(i) and identical(moved.value_at(i), all[i].1)
+    }
+
+    to = @move(from)
+    prove every i in 0..done { moved.key_at(i) != to } by {
+      if moved.key_at(i) == to { keeps_apart(self, all[i].0, from) }
+    }
+
+    moved[to] = value
+  }
+
+  moved
+}
+
+// Moves a set of places, and keeps their order. If one is refused, all are.
+pub fn Plan.move_points(self, points: Set<Point>) -> Set<Point> fails Overflow {
+  claim fails == any from in points { @destination(from) is none }
+  claim if succeeds { result.size == points.size }
+  claim if succeeds {
+    every from in points { @destination(from) is some(to) and result.has(to) }
+  }
+
+  var moved = Set<Point>()
+  moved.reserve(points.size)
+  for from in points {
+    invariant moved.size + _rest.size() == points.size
+    invariant every to in moved {
+      any p in points { not _rest.has(p) and @destination(p) == to }
+    }
+
+    to = @move(from)
+    prove every p in points { p == from or @destination(p) != to } by {
+      if @destination(p) == to { keeps_apart(self, p, from) }
+    }
+
+    moved.add(to)
+  }
+
+  moved
+}
+
 // Lists the steps, in the order that a cell takes them.
 pub Plan is Shown {
   fn text(self) -> Text {

@@ -23,3 +23,8 @@ pub fn the_inverse_restores_a_cell(plan: Plan, from: Point) -> Bool {
   proof moves_back(plan, back, from, to)
   back.move(to) == from
 }
+
+// A generic function's claims are only proved for the types that something gives it.
+pub fn move_labels(plan: Plan, take cells: Map<Point, Text>) -> Map<Point, Text> {
+  plan.move_cells(cells)
+}

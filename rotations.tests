@@ -116,3 +116,35 @@ test "the stated distance is nearly reached, and no two cells land together" {
   expect taken.size == 10_000
   expect 0.85 * rotation.max_error() < worst <= rotation.max_error()
 }
+
+test "labeled cells each get their own place, and come back" (
+  angle: Hundredths,
+  labels: List<(i8, i8, Text)>,
+) {
+  cells = Map.of(labels, ((x, y, label)) => (Point { x, y }, label))
+  rotation = Plan.rotation(F64(angle) / 100.0)
+  moved = rotation.move_cells(cells)
+  expect moved.size == cells.size
+  for from, label in cells { expect moved.get(rotation.move(from)) == label }
+  expect rotation.inverse().move_cells(moved).entry_list() == cells.entry_list()
+  expect rotation.move_points(Set.of(cells.keys())).keys() == moved.keys()
+}
+
+unique type Ticket { number: Int }
+
+test "values that can't be copied are moved" {
+  var cells = Map<Point, Ticket>()
+  cells[Point { x: 2, y: 0 }] = Ticket { number: 7 }
+  moved = Plan.rotation(90.0).move_cells(cells)
+  expect moved.get(Point { x: 0, y: 2 })?.number == 7
+}
+
+test "one cell that would overflow refuses them all, and is named" {
+  points = [Point { x: 1, y: 1 }, Point { x: i32.max_value(), y: 2_000_000_000 }]
+  rotation = Plan.rotation(45.0)
+  expect rotation.move_points(Set.of(points)) fails Overflow {
+    from: Point { y: 2_000_000_000, .. },
+  }
+
+  expect rotation.move_cells(Map.of(points, point => (point, 0))) fails Overflow { .. }
+}
