@@ -2,6 +2,7 @@
 
 pub module
 
+import ./grid
 import ./matrix
 import ./plan
 import ./steps
@@ -9,6 +10,9 @@ import ./steps
 pub type Point = steps.Point
 pub type Matrix = matrix.Matrix
 pub type Plan = plan.Plan
+pub type Grid<T: Owned> = grid.Grid<T>
+pub type Frame = grid.Frame
 
 pub type BadMap = matrix.BadMap
+pub type BadGrid = grid.BadGrid
 pub type Overflow = plan.Overflow
