@@ -1,5 +1,8 @@
 // A rectangle of cells, such as a picture, at a position on the plane.
 
+part proofs/grid
+
+import ./plan { Overflow, Plan, keeps_apart }
 import ./steps { Point }
 
 // A rectangle of places, all of which are Points.
@@ -20,6 +23,15 @@ BadGrid is Shown {
       :ragged => "the values don't make whole rows of that width"
       :out_of_range => "the grid reaches beyond the range of 32-bit coordinates"
     }
+  }
+}
+
+// The moved cells would need a frame of this size, which has more places than max_area allows.
+pub data TooLarge { width: Size, height: Size }
+
+TooLarge is Shown {
+  fn text(self) -> Text {
+    "the moved grid would be {@width} by {@height}, which exceeds max_area"
   }
 }
 
@@ -50,6 +62,126 @@ pub fn Grid.get(self, place: Point) -> read T? {
 // Returns the frame's values row by row, with `background` in the empty places.
 pub fn Grid.values<T: Owned + Copy>(self, background: T) -> List<T> {
   @slots.map(slot => slot else background)
+}
+
+// Moves every cell, into the smallest frame that holds them all. If one is refused, all are.
+//
+// Empty places take memory too, and a steep shear or a long thin grid makes a great many. So this
+// fails if the new frame would have more than max_area places. Plan.move_cells has no such limit.
+pub fn Grid.moved_by(take self, plan: Plan, max_area: Size = 1 << 30) -> Grid<T>
+    fails Overflow | TooLarge {
+  claim (fails Overflow) == any from: Point {
+    (old self).get(from) is not none and plan.destination(from) is none
+  }
+
+  // Every cell arrives where the plan sends it, and nothing else does.
+  claim if succeeds {
+    every from: Point {
+      if (old self).get(from) is not none {
+        plan.destination(from) is some(to) and identical(result.get(to), (old self).get(from))
+      }
+    }
+  }
+
+  claim if succeeds {
+    every to: Point {
+      if result.get(to) is not none {
+        any from: Point {
+          (old self).get(from) is not none and plan.destination(from) == to
+        }
+      }
+    }
+  }
+
+  spec before = self
+  targets = @targets(plan)
+  frame = frame_around(targets)
+  if i128(frame.width) * frame.height > max_area {
+    fail TooLarge { width: frame.width, height: frame.height }
+  }
+
+  proof targets_differ(before, plan, targets)
+  Grid { frame: _, slots } = take self
+  moved = Grid { frame, slots: scattered(slots, targets, frame) }
+  proof all_arrive(before, plan, targets, moved)
+  proof nothing_else_arrives(before, plan, targets, moved)
+  moved
+}
+
+// Where the cell in each slot goes.
+fn Grid.targets(self, plan: Plan) -> List<Point?> fails Overflow {
+  claim if succeeds { are_targets(self, plan, result) }
+  claim fails == any from: Point { @get(from) is not none and plan.destination(from) is none }
+
+  var targets = List<Point?>(), column = 0, row = 0
+  targets.reserve(@slots.size)
+  for done, slot in @slots {
+    invariant done == row * @frame.width + column and 0 <= row and 0 <= column
+    invariant column < @frame.width or @frame.width == 0
+    invariant targets.size == done and every i in 0..done { is_target(self, plan, i, targets[i]) }
+
+    prove row < @frame.height
+    from = Point { x: i32(@frame.left + column), y: i32(@frame.top + row) }
+    proof place_of_index(@frame, from)
+    prove identical(@get(from), slot)
+    targets.push(if slot is none { none } else { plan.move(from) })
+    column += 1
+    if column == @frame.width { (column, row) = (0, row + 1) }
+  }
+
+  proof none_is_refused(self, plan, targets)
+  targets
+}
+
+fn frame_around(targets: [Point?]) -> Frame {
+  claim every target in targets {
+    if target is some(to) { result.has(to) }
+  }
+
+  var left = i32.max_value()
+  var top = i32.max_value()
+  var right = i32.min_value()
+  var bottom = i32.min_value()
+  for done, target in targets {
+    invariant every i in 0..done {
+      if targets[i] is some(to) { left <= to.x <= right and top <= to.y <= bottom }
+    }
+
+    invariant (left <= right) == (top <= bottom)
+
+    to = target else continue
+    (left, right) = (min(left, to.x), max(right, to.x))
+    (top, bottom) = (min(top, to.y), max(bottom, to.y))
+  }
+
+  if left > right { return Frame { left: 0, top: 0, width: 0, height: 0 } }
+  Frame { left, top, width: Int(right) - left + 1, height: Int(bottom) - top + 1 }
+}
+
+fn scattered<T: Owned>(take slots: List<T?>, targets: [Point?], frame: Frame) -> List<T?> {
+  proved require targets.size == slots.size and are_distinct(targets)
+  proved require every target in targets {
+    if target is some(to) { frame.has(to) }
+  }
+
+  claim is_scattered(old slots, targets, frame, result)
+
+  var moved = List<T?>.filled_by(frame.width * frame.height, _ => none)
+  for done, slot in take slots {
+    invariant is_scattered(old slots, targets[..done], frame, moved)
+
+    to = targets[done] else continue
+    proof place_of_index(frame, to)
+    prove every i in 0..done {
+      if targets[i] is some(other) { frame.index(other) != frame.index(to) }
+    } by {
+      if targets[i] is some(other) { place_of_index(frame, other) }
+    }
+
+    moved[frame.index(to)] = slot
+  }
+
+  moved
 }
 
 pub fn Frame.has(self, place: Point) -> Bool {

@@ -1,3 +1,5 @@
+import ./matrix { Matrix }
+
 fn at(x: i32, y: i32) -> Point { Point { x, y } }
 
 test "a grid holds its values row by row, from its corner" {
@@ -23,4 +25,74 @@ test "a grid may reach the edge of the range, but not pass it" {
   edge = i32.max_value()
   expect Grid<Int>.of([1, 2], width: 2, corner: at(edge - 1, edge)).get(at(edge, edge)) == 2
   expect Grid<Int>.of([1, 2], width: each(1, 2), corner: at(edge, edge)) fails :out_of_range
+}
+
+test "a quarter turn stands a grid on its side" {
+  turned = Grid<Int>.of([1, 2, 3, 4, 5, 6], width: 3).moved_by(Plan.rotation(90.0))
+  expect turned.frame == Frame { left: -1, top: 0, width: 2, height: 3 }
+  expect turned.values(background: 0) == [4, 1, 5, 2, 6, 3]
+}
+
+type Side = Int where 1 <= it <= 12
+
+test "a full grid comes back whole" (width: Side, height: Side, x: i16, y: i16, tenths: i16) {
+  grid = Grid.of(List.filled_by(width * height, i => "cell {i}"), width, at(x, y))
+  rotation = Plan.rotation(F64(tenths) / 10.0)
+  restored = grid.moved_by(rotation).moved_by(rotation.inverse())
+  expect restored.frame == grid.frame and restored.slots == grid.slots
+}
+
+test "a grid moves as its cells do, into the smallest frame" (rows: List<[u8?; 3]>, tenths: i16) {
+  grid = Grid.with_holes(rows.flat_map(row => row), width: 3, corner: at(-1, 5))
+  rotation = Plan.rotation(F64(tenths) / 10.0)
+  moved = grid.moved_by(rotation)
+  cells = rotation.move_cells(cells_of(grid))
+  expect cells_of(moved) == cells
+
+  Frame { left, top, width, height } = moved.frame
+  xs = cells.keys().map(place => Int(place.x))
+  ys = cells.keys().map(place => Int(place.y))
+  if cells.is_empty() {
+    expect width == 0 and height == 0
+  } else {
+    expect xs.min() == Int(left) and xs.max() == left + width - 1
+    expect ys.min() == Int(top) and ys.max() == top + height - 1
+  }
+}
+
+fn cells_of(grid: Grid<u8>) -> Map<Point, u8> {
+  var cells = Map<Point, u8>()
+  for y in grid.frame.top..grid.frame.top + grid.frame.height {
+    for x in grid.frame.left..grid.frame.left + grid.frame.width {
+      if grid.get(at(i32(x), i32(y))) is some(value) { cells[at(i32(x), i32(y))] = value }
+    }
+  }
+
+  cells
+}
+
+unique type Ticket { number: Int }
+
+test "a grid can hold values that can't be copied, or that are optional themselves" {
+  tickets = Grid<Ticket>.of([Ticket { number: 7 }], width: 1, corner: at(2, 0))
+  expect tickets.moved_by(Plan.rotation(90.0)).get(at(0, 2))?.number == 7
+  blanks = Grid<Int?>.of([none, none], width: 2).moved_by(Plan.rotation(90.0))
+  expect blanks.frame.height == 2 and blanks.get(at(0, 1)) is some(none)
+}
+
+test "a cell that would overflow is refused, but a hole there isn't" {
+  corner = at(i32.min_value(), 0)
+  half_turn = Plan.rotation(180.0)
+  expect Grid<Int>.of([1, 2], 2, corner).moved_by(half_turn) fails Overflow { .. }
+  expect Grid<Int>.with_holes([none, 2], 2, corner).moved_by(half_turn).get(at(i32.max_value(), 0))
+    == 2
+}
+
+test "a frame that would be too large is refused before it's made" {
+  square = Grid<Int>.of([1, 2, 3, 4], width: 2)
+  expect square.moved_by(Plan.rotation(90.0), max_area: 4).frame.width == 2
+  expect square.moved_by(Plan.rotation(90.0), max_area: 3) fails TooLarge { width: 2, height: 2 }
+
+  steep = Plan.of(Matrix { xx: 1.0, xy: 2e9, yx: 0.0, yy: 1.0 })
+  expect square.moved_by(steep) fails TooLarge { width: 2_000_000_002, height: 2 }
 }

@@ -1,6 +1,7 @@
 // The rules in NOTES.md that span several calls, proved of the functions that users call. Users
 // can't import this file.
 
+import ./grid { Grid }
 import ./plan { Plan, keeps_apart, moves_back }
 import ./steps { Point }
 
@@ -27,4 +28,8 @@ pub fn the_inverse_restores_a_cell(plan: Plan, from: Point) -> Bool {
 // A generic function's claims are only proved for the types that something gives it.
 pub fn move_labels(plan: Plan, take cells: Map<Point, Text>) -> Map<Point, Text> {
   plan.move_cells(cells)
+}
+
+pub fn move_labeled_grid(plan: Plan, take grid: Grid<Text>, max_area: Size) -> Grid<Text> {
+  grid.moved_by(plan, max_area)
 }

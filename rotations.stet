@@ -16,3 +16,4 @@ pub type Frame = grid.Frame
 pub type BadMap = matrix.BadMap
 pub type BadGrid = grid.BadGrid
 pub type Overflow = plan.Overflow
+pub type TooLarge = grid.TooLarge
