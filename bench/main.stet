@@ -1,0 +1,38 @@
+// Times planning, and a round trip of a large picture and a large map. Its argument is the length
+// of the picture's side.
+
+import ../rotations { Grid, Matrix, Plan, Point }
+
+fn timed<T, E>(name: Str, work: fn() -> T fails E) -> T fails E {
+  start = Clock.monotonic()
+  answer = work()
+  Console.print("{name}: {Clock.monotonic() - start}")
+  answer
+}
+
+fn main() -> u8 {
+  side = Env.args().first()?.to_int() else 4096
+  _ = timed("1,000 rotation plans", () => {
+    List.filled_by(1000, i => Plan.rotation(F64(i) * 0.37))
+  })
+
+  fibonacci = Matrix { xx: 1836311903.0, xy: 1134903170.0, yx: 1134903170.0, yy: 701408733.0 }
+  _ = timed("a plan for a very skewed matrix", () => Plan.of(fibonacci))
+
+  forth = Plan.rotation(30.0)
+  back = forth.inverse()
+  pixels = List.filled_by(side * side, i => u32.wrap(i))
+  picture = Grid.of(pixels, width: side)
+  turned = timed("rotating {side} by {side} pixels", () => picture.moved_by(forth))
+  restored = timed("rotating them back", () => turned.moved_by(back))
+
+  labels = Map.of(
+    List.filled_by(1_000_000, i => i),
+    i => (Point { x: i32(i % 1000), y: i32(i / 1000) }, i),
+  )
+  moved = timed("rotating a map of a million cells", () => forth.move_cells(labels))
+
+  if restored.values(background: 0) == pixels and back.move_cells(moved) == labels { return 0 }
+  Log.line("the cells didn't come back")
+  1
+}
