@@ -148,3 +148,24 @@ test "one cell that would overflow refuses them all, and is named" {
 
   expect rotation.move_cells(Map.of(points, point => (point, 0))) fails Overflow { .. }
 }
+
+// The textbook shears for an angle push their three roundings along (cos, sin), (-tan of half the
+// angle, 1) and (1, 0). This is the longest that half of each can add up to.
+fn textbook_bound(degrees: F64) -> F64 {
+  radians = degrees.to_radians()
+  var longest = 0.0
+  for a in [-1.0, 1.0] {
+    for b in [-1.0, 1.0] {
+      x = radians.cos() - a * (radians / 2.0).tan() + b
+      longest = max(longest, x.hypot(radians.sin() + a) / 2.0)
+    }
+  }
+
+  longest
+}
+
+test "a rotation states the least bound that any quarter turn leaves the textbook shears" {
+  degrees = F64(each(-360..360)) + 0.25
+  least = [0.0, 90.0, 180.0, 270.0].map(turn => textbook_bound(degrees - turn)).min() else 0.0
+  expect least <= Plan.rotation(degrees).max_error() < least + 0.0002
+}
