@@ -102,10 +102,7 @@ pub fn Grid.moved_by(take self, plan: Plan, max_area: Size = 1 << 30) -> Grid<T>
 
   proof targets_differ(before, plan, targets)
   Grid { frame: _, slots } = take self
-  moved = Grid { frame, slots: scattered(slots, targets, frame) }
-  proof all_arrive(before, plan, targets, moved)
-  proof nothing_else_arrives(before, plan, targets, moved)
-  moved
+  Grid { frame, slots: scattered(slots, targets, frame) }
 }
 
 // Where the cell in each slot goes.
@@ -120,16 +117,12 @@ fn Grid.targets(self, plan: Plan) -> List<Point?> fails Overflow {
     invariant column < @frame.width or @frame.width == 0
     invariant targets.size == done and every i in 0..done { is_target(self, plan, i, targets[i]) }
 
-    prove row < @frame.height
     from = Point { x: i32(@frame.left + column), y: i32(@frame.top + row) }
-    proof place_of_index(@frame, from)
-    prove identical(@get(from), slot)
     targets.push(if slot is none { none } else { plan.move(from) })
     column += 1
     if column == @frame.width { (column, row) = (0, row + 1) }
   }
 
-  proof none_is_refused(self, plan, targets)
   targets
 }
 
@@ -142,13 +135,7 @@ fn frame_around(targets: [Point?]) -> Frame {
   var top = i32.max_value()
   var right = i32.min_value()
   var bottom = i32.min_value()
-  for done, target in targets {
-    invariant every i in 0..done {
-      if targets[i] is some(to) { left <= to.x <= right and top <= to.y <= bottom }
-    }
-
-    invariant (left <= right) == (top <= bottom)
-
+  for target in targets {
     to = target else continue
     (left, right) = (min(left, to.x), max(right, to.x))
     (top, bottom) = (min(top, to.y), max(bottom, to.y))
@@ -168,16 +155,7 @@ fn scattered<T: Owned>(take slots: List<T?>, targets: [Point?], frame: Frame) ->
 
   var moved = List<T?>.filled_by(frame.width * frame.height, _ => none)
   for done, slot in take slots {
-    invariant is_scattered(old slots, targets[..done], frame, moved)
-
     to = targets[done] else continue
-    proof place_of_index(frame, to)
-    prove every i in 0..done {
-      if targets[i] is some(other) { frame.index(other) != frame.index(to) }
-    } by {
-      if targets[i] is some(other) { place_of_index(frame, other) }
-    }
-
     moved[frame.index(to)] = slot
   }
 

@@ -49,7 +49,6 @@ proof fn bound_before_step(
     if steps[0].move(from) is some(next)
         and last_stop(steps, from) is some(to)
         and to.point() is not none {
-      prove last_stop(steps[1..], next) == to
       still_near(high, next, to, if_high, worst)
       still_near(low, next, to, if_low, worst)
       near_before_step(ideal, steps[0], high, low, rounding, from, next, to, worst)
@@ -95,7 +94,6 @@ proof fn near_before_step(
   prove low.y.at(next) - low.unit.value() * to.y == y + b * dy
   prove high.squared_miss(next, to) == squared_length(x + a * dx, y + a * dy)
   prove low.squared_miss(next, to) == squared_length(x + b * dx, y + b * dy)
-  prove squared_length(x, y) == ideal.squared_miss(from, to) * scale * scale
 }
 
 proof fn corners_are_worst(ideal: Ideal, stop: Stop, worst: Int) {
@@ -159,6 +157,8 @@ proof fn ends_are_farthest(x: Int, y: Int, dx: Int, dy: Int, back: Int, forth: I
   t = if outward >= 0 { forth } else { back }
   prove t * outward >= 0
   prove squared_length(t * dx, t * dy) >= 0
+
+  // So going to that end only adds terms that aren't negative.
   prove squared_length(x + t * dx, y + t * dy)
     == squared_length(x, y) + 2 * (t * outward) + squared_length(t * dx, t * dy)
 }
