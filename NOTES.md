@@ -6,7 +6,7 @@
   stage of straightening a skewed matrix with whole shears. Longer chains of rounded shears aren't
   tried.
 - **How wide is a coordinate?** We chose 32 bits. An angle or a matrix in 64-bit floats can't place
-  a 64-bit coordinate to within a cell, so with those no one useful distance could hold everywhere.
+  a 64-bit coordinate to within a cell, so a wider range would leave no useful distance to state.
 - **Is a reflection an area-preserving map?** We say yes. Turns and shears can't make one, so its
   plan begins with an exact mirror step.
 

@@ -17,7 +17,7 @@ fn main() {
   letters = Grid.of("abcdefghi".char_list(), width: 3, corner: Point { x: -1, y: -1 })
   turned = letters.moved_by(plan)
   for row in turned.values(background: '.').chunks(turned.frame.width) {
-    Console.print(row.map(letter => "{letter}").join(""))  // dab, gec, hif
+    Console.print(row.map(letter => "{letter}").join(""))  // .a. db. gec .hf .i.
   }
 
   restored = turned.moved_by(plan.inverse())
