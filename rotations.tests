@@ -169,3 +169,9 @@ test "a rotation states the least bound that any quarter turn leaves the textboo
   least = [0.0, 90.0, 180.0, 270.0].map(turn => textbook_bound(degrees - turn)).min() else 0.0
   expect least <= Plan.rotation(degrees).max_error() < least + 0.0002
 }
+
+test "a shape that's symmetric about the origin stays so" (angle: Hundredths, x: i8, y: i8) {
+  rotation = Plan.rotation(F64(angle) / 100.0)
+  to = rotation.move(Point { x, y })
+  expect rotation.move(Point { x: -i32(x), y: -i32(y) }) == Point { x: -to.x, y: -to.y }
+}

@@ -38,6 +38,12 @@ fn Slope.slide(self, line: Wide) -> i128 {
 
 // Returns none if the cell would leave the range of a Stop.
 pub fn Step.move(self, from: Stop) -> Stop? {
+  claim (result is none) == match self {
+    :turn(_) | :mirror => false
+    :slide_rows(slope) => not fits_wide(from.x + slope.slide(from.y))
+    :slide_columns(slope) => not fits_wide(from.y + slope.slide(from.x))
+  }
+
   Stop { x, y } = from
   match self {
     :turn(1) => Stop { x: -y, y: x }
@@ -90,7 +96,14 @@ pub fn inverse(steps: [Step]) -> List<Step> {
 
 internal fn Point.stop(self) -> Stop { Stop { x: @x, y: @y } }
 
-pub fn Stop.point(self) -> Point? { Point { x: try i32.of(@x), y: try i32.of(@y) } }
+pub fn Stop.point(self) -> Point? {
+  claim (result is not none) == (-(1 << 31) <= @x < 1 << 31 and -(1 << 31) <= @y < 1 << 31)
+  claim if result is some(point) { point.x == @x and point.y == @y }
+
+  Point { x: try i32.of(@x), y: try i32.of(@y) }
+}
+
+spec fn fits_wide(n: Int) -> Bool { -(1 << 63) < n < 1 << 63 }
 
 pub spec fn Slope.scaled(self) -> Int { @whole * scale + @fraction }
 
