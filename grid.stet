@@ -39,6 +39,18 @@ const origin = Point { x: 0, y: 0 }
 
 // Makes a grid from its values, row by row. The first value is at `corner`.
 pub fn Grid.of(take values: List<T>, width: Size, corner: Point = origin) -> Grid<T> fails BadGrid {
+  claim (fails :ragged) == not makes_rows(old values.size, width)
+  claim succeeds == makes_frame(old values.size, width, corner)
+  claim if succeeds { result.frame.is_made_of(old values.size, width, corner) }
+  claim if succeeds {
+    every place: Point {
+      if result.frame.has(place) {
+        identical(result.get(place), (old values).get(result.frame.position(place)))
+          and result.get(place) is not none
+      }
+    }
+  }
+
   var slots = List<T?>()
   slots.reserve(values.size)
   for value in take values { slots.push(some(value)) }
@@ -48,6 +60,17 @@ pub fn Grid.of(take values: List<T>, width: Size, corner: Point = origin) -> Gri
 // Like `of`, but a none is a place that has no cell.
 pub fn Grid.with_holes(take slots: List<T?>, width: Size, corner: Point = origin) -> Grid<T>
     fails BadGrid {
+  claim (fails :ragged) == not makes_rows(old slots.size, width)
+  claim succeeds == makes_frame(old slots.size, width, corner)
+  claim if succeeds { result.frame.is_made_of(old slots.size, width, corner) }
+  claim if succeeds {
+    every place: Point {
+      if result.frame.has(place) {
+        identical(result.get(place), (old slots)[result.frame.position(place)])
+      }
+    }
+  }
+
   height = if width == 0 { 0 } else { slots.size / width }
   if width * height != slots.size { fail :ragged }
   if corner.x + width > 1 << 31 or corner.y + height > 1 << 31 { fail :out_of_range }
@@ -56,11 +79,20 @@ pub fn Grid.with_holes(take slots: List<T?>, width: Size, corner: Point = origin
 
 // Returns the cell at a place, or none if that's empty or outside the frame.
 pub fn Grid.get(self, place: Point) -> read T? {
+  claim if not @frame.has(place) { result is none }
+
   if @frame.has(place) { try @slots[@frame.index(place)] } else { none }
 }
 
 // Returns the frame's values row by row, with `background` in the empty places.
 pub fn Grid.values<T: Owned + Copy>(self, background: T) -> List<T> {
+  claim result.size == @frame.width * @frame.height
+  claim every place: Point {
+    if @frame.has(place) {
+      identical(result[@frame.position(place)], @get(place) else background)
+    }
+  }
+
   @slots.map(slot => slot else background)
 }
 
@@ -163,9 +195,36 @@ fn scattered<T: Owned>(take slots: List<T?>, targets: [Point?], frame: Frame) ->
 }
 
 pub fn Frame.has(self, place: Point) -> Bool {
+  claim result == (0 <= place.x - @left < @width and 0 <= place.y - @top < @height)
+
   @left <= place.x < @left + @width and @top <= place.y < @top + @height
 }
 
 fn Frame.index(self, place: Point) -> Int {
   (Int(place.y) - @top) * @width + (Int(place.x) - @left)
+}
+
+// How many of the frame's places come before this one, reading row by row.
+pub spec fn Frame.position(self, place: Point) -> Int {
+  rows_above = place.y - @top
+  rows_above * @width + place.x - @left
+}
+
+spec fn makes_rows(count: Int, width: Int) -> Bool {
+  if width == 0 { count == 0 } else { count % width == 0 }
+}
+
+// Whether this many values make whole rows, all of whose places are Points.
+spec fn makes_frame(count: Int, width: Int, corner: Point) -> Bool {
+  makes_rows(count, width)
+    and corner.x + width - 1 <= i32.max_value()
+    and (count == 0 or corner.y + count / width - 1 <= i32.max_value())
+}
+
+spec fn Frame.is_made_of(self, count: Int, width: Int, corner: Point) -> Bool {
+  @left == corner.x
+    and @top == corner.y
+    and @width == width
+    and @width * @height == count
+    and (count > 0 or @height == 0)
 }

@@ -10,6 +10,22 @@ test "a grid holds its values row by row, from its corner" {
   expect grid.values(background: 0) == [1, 2, 3, 4, 5, 6]
 }
 
+test "a grid's rows may be any length, and start anywhere" (
+  width: Side,
+  height: Side,
+  x: i16,
+  y: i16,
+) {
+  grid = Grid.of(List.filled_by(width * height, i => i), width, at(x, y))
+  var next = 0
+  for row in 0..height {
+    for column in 0..width {
+      expect grid.get(at(i32(x + column), i32(y + row))) == next
+      next += 1
+    }
+  }
+}
+
 test "a hole has no cell, and shows the background" {
   grid = Grid<Int>.with_holes([1, none, none, 4], width: 2)
   expect grid.get(at(1, 0)) is none

@@ -33,3 +33,15 @@ pub fn move_labels(plan: Plan, take cells: Map<Point, Text>) -> Map<Point, Text>
 pub fn move_labeled_grid(plan: Plan, take grid: Grid<Text>, max_area: Size) -> Grid<Text> {
   grid.moved_by(plan, max_area)
 }
+
+pub fn a_grid_gives_back_its_values(
+  values: [Text],
+  width: Size,
+  corner: Point,
+  background: Text,
+) -> Bool {
+  claim result
+
+  grid = Grid.of(copy values, width, corner) catch _ { return true }
+  grid.values(background) == values
+}
