@@ -36,6 +36,7 @@ TooLarge is Shown {
 }
 
 const origin = Point { x: 0, y: 0 }
+const empty_frame = Frame { left: 0, top: 0, width: 0, height: 0 }
 
 // Makes a grid from its values, row by row. The first value is at `corner`.
 pub fn Grid.of(take values: List<T>, width: Size, corner: Point = origin) -> Grid<T> fails BadGrid {
@@ -125,9 +126,23 @@ pub fn Grid.moved_by(take self, plan: Plan, max_area: Size = 1 << 30) -> Grid<T>
     }
   }
 
+  // The frame is the smallest, and is refused just when even that has too many places.
+  claim if succeeds {
+    (old self).needs(result.frame, plan) and result.frame.area() <= max_area
+  }
+
+  claim if fails TooLarge { width, height } {
+    any frame: Frame {
+      (old self).needs(frame, plan)
+        and (frame.width, frame.height) == (width, height)
+        and frame.area() > max_area
+    }
+  }
+
   spec before = self
   targets = @targets(plan)
   frame = frame_around(targets)
+  proof frame_is_needed(before, plan, targets, frame)
   if i128(frame.width) * frame.height > max_area {
     fail TooLarge { width: frame.width, height: frame.height }
   }
@@ -159,21 +174,25 @@ fn Grid.targets(self, plan: Plan) -> List<Point?> fails Overflow {
 }
 
 fn frame_around(targets: [Point?]) -> Frame {
-  claim every target in targets {
-    if target is some(to) { result.has(to) }
-  }
+  claim is_around(targets, result)
 
   var left = i32.max_value()
   var top = i32.max_value()
   var right = i32.min_value()
   var bottom = i32.min_value()
   for target in targets {
+    invariant if left > right {
+      left == top == i32.max_value() and right == bottom == i32.min_value()
+    } else {
+      reach_edges(targets, left, top, right, bottom)
+    }
+
     to = target else continue
     (left, right) = (min(left, to.x), max(right, to.x))
     (top, bottom) = (min(top, to.y), max(bottom, to.y))
   }
 
-  if left > right { return Frame { left: 0, top: 0, width: 0, height: 0 } }
+  if left > right { return empty_frame }
   Frame { left, top, width: Int(right) - left + 1, height: Int(bottom) - top + 1 }
 }
 
@@ -208,6 +227,29 @@ fn Frame.index(self, place: Point) -> Int {
 pub spec fn Frame.position(self, place: Point) -> Int {
   rows_above = place.y - @top
   rows_above * @width + place.x - @left
+}
+
+pub spec fn Frame.area(self) -> Int { @width * @height }
+
+// Whether this is the smallest frame that holds the grid's cells after the plan has moved them.
+pub spec fn Grid.needs(self, frame: Frame, plan: Plan) -> Bool {
+  @fits(frame, plan) and every other: Frame {
+    if @fits(other, plan) { frame.is_inside(other) }
+  }
+}
+
+pub spec fn Grid.fits(self, frame: Frame, plan: Plan) -> Bool {
+  every from: Point {
+    if @get(from) is not none { plan.destination(from) is some(to) and frame.has(to) }
+  }
+}
+
+pub spec fn Frame.is_inside(self, other: Frame) -> Bool {
+  self == empty_frame
+    or (other.left <= @left
+      and @left + @width <= other.left + other.width
+      and other.top <= @top
+      and @top + @height <= other.top + other.height)
 }
 
 spec fn makes_rows(count: Int, width: Int) -> Bool {

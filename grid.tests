@@ -109,6 +109,16 @@ test "a frame that would be too large is refused before it's made" {
   expect square.moved_by(Plan.rotation(90.0), max_area: 4).frame.width == 2
   expect square.moved_by(Plan.rotation(90.0), max_area: 3) fails TooLarge { width: 2, height: 2 }
 
+  expect Grid<Int>.with_holes([none, none], width: 2)
+      .moved_by(Plan.rotation(45.0), max_area: 0).frame
+    == Frame { left: 0, top: 0, width: 0, height: 0 }
+
   steep = Plan.of(Matrix { xx: 1.0, xy: 2e9, yx: 0.0, yy: 1.0 })
   expect square.moved_by(steep) fails TooLarge { width: 2_000_000_002, height: 2 }
+}
+
+test "by default, a frame of more than 2^30 places is refused" {
+  // The shear takes the second cell to (2^29, 1), for a frame with two places too many.
+  steep = Plan.of(Matrix { xx: 1.0, xy: F64(1 << 29), yx: 0.0, yy: 1.0 })
+  expect Grid<Int>.of([1, 2], width: 1).moved_by(steep) fails TooLarge { height: 2, .. }
 }

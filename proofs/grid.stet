@@ -30,6 +30,23 @@ spec fn are_distinct(targets: [Point?]) -> Bool {
   }
 }
 
+// The frame holds every target, and has one on each of its edges unless it's empty.
+spec fn is_around(targets: [Point?], frame: Frame) -> Bool {
+  Frame { left, top, width, height } = frame
+  (every target in targets {
+    if target is some(to) { frame.has(to) }
+  })
+    and (frame == empty_frame
+      or reach_edges(targets, left, top, left + width - 1, top + height - 1))
+}
+
+spec fn reach_edges(targets: [Point?], left: Int, top: Int, right: Int, bottom: Int) -> Bool {
+  (any target in targets { target is some(to) and to.x == left })
+    and (any target in targets { target is some(to) and to.y == top })
+    and (any target in targets { target is some(to) and to.x == right })
+    and (any target in targets { target is some(to) and to.y == bottom })
+}
+
 // Each slot that has a target is there in `moved`, and the rest of `moved` is empty.
 spec fn is_scattered<T: Owned>(slots: [T?], targets: [Point?], frame: Frame, moved: [T?]) -> Bool {
   targets.size <= slots.size
@@ -59,6 +76,26 @@ proof fn targets_differ<T: Owned>(grid: Grid<T>, plan: Plan, targets: [Point?]) 
     if targets[i] is not none and targets[i] == targets[j] {
       if grid.frame.place(i) is some(a) and grid.frame.place(j) is some(b) {
         keeps_apart(plan, a, b)
+      }
+    }
+  }
+}
+
+proof fn frame_is_needed<T: Owned>(grid: Grid<T>, plan: Plan, targets: [Point?], frame: Frame) {
+  require are_targets(grid, plan, targets), is_around(targets, frame)
+
+  claim grid.needs(frame, plan)
+
+  prove grid.fits(frame, plan)
+  prove every other: Frame {
+    if grid.fits(other, plan) { frame.is_inside(other) }
+  } by {
+    prove every i, target in targets {
+      if target is some(to) { other.has(to) }
+    } by {
+      if grid.frame.place(i) is some(from) {
+        prove grid.frame.has(from) and grid.frame.index(from) == i
+        prove grid.get(from) is not none
       }
     }
   }
