@@ -107,6 +107,10 @@ pub fn Grid.moved_by(take self, plan: Plan, max_area: Size = 1 << 30) -> Grid<T>
     (old self).get(from) is not none and plan.destination(from) is none
   }
 
+  claim if fails Overflow { from } {
+    (old self).get(from) is not none and plan.destination(from) is none
+  }
+
   // Every cell arrives where the plan sends it, and nothing else does.
   claim if succeeds {
     every from: Point {
@@ -156,6 +160,7 @@ pub fn Grid.moved_by(take self, plan: Plan, max_area: Size = 1 << 30) -> Grid<T>
 fn Grid.targets(self, plan: Plan) -> List<Point?> fails Overflow {
   claim if succeeds { are_targets(self, plan, result) }
   claim fails == any from: Point { @get(from) is not none and plan.destination(from) is none }
+  claim if fails Overflow { from } { @get(from) is not none and plan.destination(from) is none }
 
   var targets = List<Point?>(), column = 0, row = 0
   targets.reserve(@slots.size)

@@ -60,6 +60,7 @@ pub fn Plan.max_error(self) -> F64 {
 // Returns where one cell goes.
 pub fn Plan.move(self, from: Point) -> Point fails Overflow {
   claim if @destination(from) is some(to) { succeeds and result == to } else { fails }
+  claim if fails Overflow { from: named } { named == from }
   claim if succeeds { @is_near(from, result) }
 
   move(@steps, from) else fail Overflow { from }
@@ -68,7 +69,15 @@ pub fn Plan.move(self, from: Point) -> Point fails Overflow {
 // Moves cells that hold values of any type, and keeps their order. If one is refused, all are.
 pub fn Plan.move_cells<T: Owned>(self, take cells: Map<Point, T>) -> Map<Point, T> fails Overflow {
   claim fails == any from, _ in old cells { @destination(from) is none }
+  claim if fails Overflow { from } { (old cells).has(from) and @destination(from) is none }
   claim if succeeds { result.size == old cells.size }
+  claim if succeeds {
+    every i in 0..result.size {
+      @destination((old cells).key_at(i)) == result.key_at(i)
+        and identical(result.value_at(i), (old cells).value_at(i))
+    }
+  }
+
   claim if succeeds {
     every from, value in old cells {
       @destination(from) is some(to) and identical(result.get(to), some(value))
@@ -99,7 +108,12 @@ pub fn Plan.move_cells<T: Owned>(self, take cells: Map<Point, T>) -> Map<Point, 
 // Moves a set of places, and keeps their order. If one is refused, all are.
 pub fn Plan.move_points(self, points: Set<Point>) -> Set<Point> fails Overflow {
   claim fails == any from in points { @destination(from) is none }
+  claim if fails Overflow { from } { points.has(from) and @destination(from) is none }
   claim if succeeds { result.size == points.size }
+  claim if succeeds {
+    every i in 0..result.size { @destination(points.keys()[i]) == result.keys()[i] }
+  }
+
   claim if succeeds {
     every from in points { @destination(from) is some(to) and result.has(to) }
   }
