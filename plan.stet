@@ -179,3 +179,13 @@ pub proof fn moves_back(plan: Plan, back: Plan, from: Point, to: Point) {
 
   inverse_restores(plan.steps, back.steps, from, to)
 }
+
+pub proof fn moves_all_back(plan: Plan, back: Plan) {
+  require back.undoes(plan)
+
+  claim every from: Point {
+    if plan.destination(from) is some(to) { back.destination(to) == from }
+  } by {
+    if plan.destination(from) is some(to) { moves_back(plan, back, from, to) }
+  }
+}

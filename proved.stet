@@ -1,8 +1,9 @@
 // The rules in NOTES.md that span several calls, proved of the functions that users call. Users
-// can't import this file.
+// can't import this file. A generic function's claims are only proved for the types that something
+// gives it, so these calls also get the claims on maps and grids proved for Text.
 
-import ./grid { Grid }
-import ./plan { Plan, keeps_apart, moves_back }
+import ./grid { Grid, every_position_has_a_place, inner_frames_are_smaller }
+import ./plan { Plan, keeps_apart, moves_all_back, moves_back }
 import ./steps { Point }
 
 pub fn cells_never_land_together(plan: Plan, a: Point, b: Point) -> Bool {
@@ -25,13 +26,72 @@ pub fn the_inverse_restores_a_cell(plan: Plan, from: Point) -> Bool {
   back.move(to) == from
 }
 
-// A generic function's claims are only proved for the types that something gives it.
-pub fn move_labels(plan: Plan, take cells: Map<Point, Text>) -> Map<Point, Text> {
-  plan.move_cells(cells)
+pub fn the_inverse_restores_a_set(plan: Plan, points: Set<Point>) -> Bool {
+  claim succeeds and result
+
+  moved = plan.move_points(points) catch _ { return true }
+  back = plan.inverse()
+  proof moves_all_back(plan, back)
+  back.move_points(moved).keys() == points.keys()
 }
 
-pub fn move_labeled_grid(plan: Plan, take grid: Grid<Text>, max_area: Size) -> Grid<Text> {
-  grid.moved_by(plan, max_area)
+// Comparing the entries as lists also compares their order.
+pub fn the_inverse_restores_a_map(plan: Plan, cells: Map<Point, Text>) -> Bool {
+  claim succeeds and result
+
+  moved = plan.move_cells(cells) catch _ { return true }
+  back = plan.inverse()
+  proof moves_all_back(plan, back)
+  back.move_cells(moved).entry_list() == cells.entry_list()
+}
+
+// The way back never needs more places than the grid had to begin with.
+pub fn the_inverse_restores_a_grid(
+  plan: Plan,
+  grid: Grid<Text>,
+  max_area: Size,
+  place: Point,
+) -> Bool {
+  claim succeeds and result
+
+  moved = grid.moved_by(plan, max_area) catch _ { return true }
+  back = plan.inverse()
+  proof moves_all_back(plan, back)
+  prove moved.fits(grid.frame, back)
+  proof inner_frames_are_smaller(grid.frame)
+  restored = moved.moved_by(back, max_area: grid.frame.width * grid.frame.height)
+  restored.get(place) == grid.get(place)
+}
+
+// A picture has no holes, so its frame comes back too, and none of the background shows.
+pub fn the_inverse_restores_a_picture(
+  plan: Plan,
+  pixels: [u32],
+  width: Size,
+  corner: Point,
+  background: u32,
+) -> Bool {
+  require pixels.size > 0
+
+  claim succeeds and result
+
+  picture = Grid.of(copy pixels, width, corner) catch _ { return true }
+  moved = picture.moved_by(plan) catch _ { return true }
+  back = plan.inverse()
+  proof moves_all_back(plan, back)
+  prove moved.fits(picture.frame, back)
+  proof inner_frames_are_smaller(picture.frame)
+  restored = moved.moved_by(back, max_area: pixels.size)
+  prove every place: Point { restored.get(place) == picture.get(place) }
+  spec last = Point {
+    x: i32(corner.x + picture.frame.width - 1),
+    y: i32(corner.y + picture.frame.height - 1),
+  }
+
+  prove restored.get(corner) is not none and restored.get(last) is not none
+  prove restored.frame == picture.frame
+  proof every_position_has_a_place(picture.frame)
+  restored.frame == picture.frame and restored.values(background) == pixels
 }
 
 pub fn a_grid_gives_back_its_values(

@@ -100,3 +100,17 @@ proof fn frame_is_needed<T: Owned>(grid: Grid<T>, plan: Plan, targets: [Point?],
     }
   }
 }
+
+pub proof fn inner_frames_are_smaller(outer: Frame) {
+  claim every inner: Frame {
+    if inner.is_inside(outer) { inner.area() <= outer.area() }
+  }
+}
+
+pub proof fn every_position_has_a_place(frame: Frame) {
+  claim every i in 0..frame.area() {
+    any place: Point { frame.has(place) and frame.position(place) == i }
+  } by {
+    prove frame.place(i) is some(place) and frame.has(place) and frame.position(place) == i
+  }
+}
