@@ -2,7 +2,7 @@
 
 import big { Integer }
 import ./bound { Form, Ideal }
-import ./steps { scale }
+import ./exact { Binary, exact_value, known_values, one }
 
 // Takes (x, y) to (xx * x + xy * y, yx * x + yy * y).
 pub data Matrix { xx: F64, xy: F64, yx: F64, yy: F64 }
@@ -71,19 +71,36 @@ internal fn Matrix.inverse(self) -> Matrix {
   Matrix { xx: sign * @yy, xy: -sign * @xy, yx: -sign * @yx, yy: sign * @xx }
 }
 
-internal fn Matrix.is_whole(self) -> Bool { @entries().all(entry => entry == entry.round()) }
-
-// The same map for exact arithmetic, with each entry cut to 62 binary places.
+// The same map in whole numbers, with nothing rounded.
 internal fn Matrix.ideal(self) -> Ideal {
-  Ideal { x: form(@xx, @xy), y: form(@yx, @yy), unit: Integer.from_int(scale) }
+  claim @is_exactly(result)
+
+  (xx, xy, yx, yy) = (Binary.of(@xx), Binary.of(@xy), Binary.of(@yx), Binary.of(@yy))
+  unit = Binary.of(1.0)
+  shift = min(min(min(xx.shift, xy.shift), min(yx.shift, yy.shift)), unit.shift)
+  proof known_values(1.0)
+  Ideal { x: form(xx, xy, shift), y: form(yx, yy, shift), unit: unit.in_units(shift) }
 }
 
-fn form(per_x: F64, per_y: F64) -> Form {
-  Form { per_x: scaled(per_x), per_y: scaled(per_y), offset: Integer.from_int(0) }
-}
+fn form(per_x: Binary, per_y: Binary, shift: Size) -> Form {
+  proved require shift <= per_x.shift and shift <= per_y.shift
 
-fn scaled(entry: F64) -> Integer {
-  Integer.from_float(entry * F64(scale)) else panic("a plan's matrix is finite")
+  Form { per_x: per_x.in_units(shift), per_y: per_y.in_units(shift), offset: Integer.from_int(0) }
 }
 
 fn Matrix.entries(self) -> [F64; 4] { [@xx, @xy, @yx, @yy] }
+
+// Whether each of the ideal's fractions is equal to the float that it stands for.
+internal spec fn Matrix.is_exactly(self, ideal: Ideal) -> Bool {
+  Ideal { x, y, unit } = ideal
+  is_ratio(@xx, x.per_x, unit)
+    and is_ratio(@xy, x.per_y, unit)
+    and x.offset.value() == 0
+    and is_ratio(@yx, y.per_x, unit)
+    and is_ratio(@yy, y.per_y, unit)
+    and y.offset.value() == 0
+}
+
+spec fn is_ratio(entry: F64, count: Integer, unit: Integer) -> Bool {
+  exact_value(entry) * unit.value() == count.value() * one()
+}

@@ -48,7 +48,7 @@ pub fn Plan.inverse(self) -> Plan {
 // No cell lands farther than this, in a straight line, from where the matrix would put it. It's
 // rounded up to four decimal places, and is 0 only if the plan is exact.
 pub fn Plan.max_error(self) -> F64 {
-  if @squared_error.is_zero() and @matrix.is_whole() { return 0.0 }
+  if @squared_error.is_zero() { return 0.0 }
   squared = @squared_error.to_float() else panic("a few steps can't make so large an error")
   distance = (squared / F64(precision)).sqrt()
 
