@@ -1,8 +1,12 @@
 // The linear maps that plans approximate.
 
+part proofs/matrix
+
 import big { Integer }
-import ./bound { Form, Ideal }
+import ./bound { Form, Ideal, precision }
+import ./distance { covers }
 import ./exact { Binary, exact_value, known_values, one }
+import ./steps { Point }
 
 // Takes (x, y) to (xx * x + xy * y, yx * x + yy * y).
 pub data Matrix { xx: F64, xy: F64, yx: F64, yy: F64 }
@@ -89,6 +93,17 @@ fn form(per_x: Binary, per_y: Binary, shift: Size) -> Form {
 }
 
 fn Matrix.entries(self) -> [F64; 4] { [@xx, @xy, @yx, @yy] }
+
+// Whether `to` is within this distance of where the matrix would put `from`, with nothing rounded.
+pub spec fn Matrix.is_within(self, distance: F64, from: Point, to: Point) -> Bool {
+  x = gap(@xx, @xy, from, to.x)
+  y = gap(@yx, @yy, from, to.y)
+  x * x + y * y <= exact_value(distance) * exact_value(distance)
+}
+
+spec fn gap(per_x: F64, per_y: F64, from: Point, target: Int) -> Int {
+  exact_value(per_x) * from.x + exact_value(per_y) * from.y - one() * target
+}
 
 // Whether each of the ideal's fractions is equal to the float that it stands for.
 internal spec fn Matrix.is_exactly(self, ideal: Ideal) -> Bool {

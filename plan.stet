@@ -1,16 +1,19 @@
 // Chooses the steps for a map, and says how well they follow it.
 
-import big { Integer }
-import ./bound { is_bound, precision, squared_error }
+part proofs/plan
+
+import ./bound { Ideal, is_bound, squared_error }
+import ./distance { covers, stated_distance }
 import ./factor { factorings }
-import ./matrix { BadMap, Matrix }
+import ./matrix { BadMap, Matrix, bound_carries_over }
 import ./steps {
   Point, Step, are_inverses, destination, inverse, inverse_restores, move, never_collide,
 }
 
 // A way to move every cell of the grid to a place of its own, near where a matrix would put it.
-pub type Plan { pub readonly matrix: Matrix, steps: List<Step>, squared_error: Integer }
-  claim is_bound(@squared_error.value(), @steps, @matrix.ideal())
+pub type Plan { pub readonly matrix: Matrix, steps: List<Step>, distance: F64 }
+  claim @distance.is_finite() and @distance >= 0.0
+  claim stays_within(@distance, @steps, @matrix)
 
 // The cell at `from` would get a coordinate that doesn't fit in an i32.
 pub data Overflow { from: Point }
@@ -35,7 +38,13 @@ pub fn Plan.of(matrix: Matrix) -> Plan fails BadMap {
 }
 
 fn measured(matrix: Matrix, take steps: List<Step>) -> Plan {
-  Plan { matrix, squared_error: squared_error(steps, matrix.ideal()), steps }
+  claim identical(result.matrix, matrix) and result.steps == old steps
+
+  ideal = matrix.ideal()
+  squared = squared_error(steps, ideal)
+  distance = stated_distance(squared)
+  proof stated_bound_holds(matrix, ideal, steps, squared.value(), distance)
+  Plan { matrix, steps, distance }
 }
 
 // The plan that puts every cell back exactly. Planning the inverse matrix afresh may not.
@@ -48,20 +57,16 @@ pub fn Plan.inverse(self) -> Plan {
 // No cell lands farther than this, in a straight line, from where the matrix would put it. It's
 // rounded up to four decimal places, and is 0 only if the plan is exact.
 pub fn Plan.max_error(self) -> F64 {
-  if @squared_error.is_zero() { return 0.0 }
-  squared = @squared_error.to_float() else panic("a few steps can't make so large an error")
-  distance = (squared / F64(precision)).sqrt()
+  claim result.is_finite() and result >= 0.0
 
-  // The margins cover this line's own floats, and a sine or cosine whose last bit is wrong, which
-  // shifts the farthest Point by about 1e-6. Rounding up also lets equally good factorings tie.
-  ((distance * (1.0 + 1e-12) + 1e-5) * 1e4).ceil() / 1e4
+  @distance
 }
 
 // Returns where one cell goes.
 pub fn Plan.move(self, from: Point) -> Point fails Overflow {
   claim if @destination(from) is some(to) { succeeds and result == to } else { fails }
   claim if fails Overflow { from: named } { named == from }
-  claim if succeeds { @is_near(from, result) }
+  claim if succeeds { @matrix.is_within(@max_error(), from, result) }
 
   move(@steps, from) else fail Overflow { from }
 }
@@ -159,33 +164,8 @@ pub spec fn Plan.destination(self, from: Point) -> Point? { destination(@steps, 
 // Whether this is the inverse of the other plan.
 pub spec fn Plan.undoes(self, other: Plan) -> Bool { are_inverses(other.steps, @steps) }
 
-// Whether `to` is within the plan's error bound of where its matrix would put `from`.
-pub spec fn Plan.is_near(self, from: Point, to: Point) -> Bool {
-  @matrix.ideal().is_near(from.stop(), to.stop(), @squared_error.value())
-}
-
-pub proof fn keeps_apart(plan: Plan, a: Point, b: Point) {
-  require plan.destination(a) is not none, plan.destination(a) == plan.destination(b)
-
-  claim a == b
-
-  never_collide(plan.steps, a, b)
-}
-
-pub proof fn moves_back(plan: Plan, back: Plan, from: Point, to: Point) {
-  require back.undoes(plan), plan.destination(from) == to
-
-  claim back.destination(to) == from
-
-  inverse_restores(plan.steps, back.steps, from, to)
-}
-
-pub proof fn moves_all_back(plan: Plan, back: Plan) {
-  require back.undoes(plan)
-
-  claim every from: Point {
-    if plan.destination(from) is some(to) { back.destination(to) == from }
-  } by {
-    if plan.destination(from) is some(to) { moves_back(plan, back, from, to) }
+spec fn stays_within(distance: F64, steps: [Step], matrix: Matrix) -> Bool {
+  every from: Point {
+    if destination(steps, from) is some(to) { matrix.is_within(distance, from, to) }
   }
 }

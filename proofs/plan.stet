@@ -1,0 +1,49 @@
+// The lemmas behind the claims in plan.stet.
+
+part of plan
+
+pub proof fn keeps_apart(plan: Plan, a: Point, b: Point) {
+  require plan.destination(a) is not none, plan.destination(a) == plan.destination(b)
+
+  claim a == b
+
+  never_collide(plan.steps, a, b)
+}
+
+pub proof fn moves_back(plan: Plan, back: Plan, from: Point, to: Point) {
+  require back.undoes(plan), plan.destination(from) == to
+
+  claim back.destination(to) == from
+
+  inverse_restores(plan.steps, back.steps, from, to)
+}
+
+pub proof fn moves_all_back(plan: Plan, back: Plan) {
+  require back.undoes(plan)
+
+  claim every from: Point {
+    if plan.destination(from) is some(to) { back.destination(to) == from }
+  } by {
+    if plan.destination(from) is some(to) { moves_back(plan, back, from, to) }
+  }
+}
+
+proof fn stated_bound_holds(
+  matrix: Matrix,
+  ideal: Ideal,
+  steps: [Step],
+  squared: Int,
+  distance: F64,
+) {
+  require matrix.is_exactly(ideal), is_bound(squared, steps, ideal), covers(distance, squared)
+
+  claim stays_within(distance, steps, matrix)
+
+  prove every from: Point {
+    if destination(steps, from) is some(to) { matrix.is_within(distance, from, to) }
+  } by {
+    if destination(steps, from) is some(to) {
+      bound_carries_over(matrix, ideal, squared, distance, from, to)
+    }
+  }
+}
