@@ -2,7 +2,7 @@
 
 import big { Integer }
 import ./bound { precision }
-import ./exact { Binary, exact_value, known_values, one }
+import ./exact { exact_value, exactly, known_values, one }
 
 // Returns the bound's square root, rounded up to four decimal places with a little to spare.
 pub fn stated_distance(squared: Integer) -> F64 {
@@ -31,8 +31,7 @@ fn is_enough(distance: F64, squared: Integer) -> Bool {
   claim result == (distance.is_finite() and distance > 0.0 and covers(distance, squared.value()))
 
   if not distance.is_finite() or distance <= 0.0 { return false }
-  length = Binary.of(distance).in_units(0)
-  unit = Binary.of(1.0).in_units(0)
+  (length, unit) = (exactly(distance), exactly(1.0))
   proof known_values(1.0)
   squared.mul(unit.mul(unit)).compare(length.mul(length).mul_int(precision)) <= 0
 }

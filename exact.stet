@@ -17,6 +17,12 @@ pub spec fn exact_value(x: F64) -> Int {
   if bits >= 1 << 63 { -size } else { size }
 }
 
+pub fn exactly(x: F64) -> Integer {
+  claim result.value() == exact_value(x)
+
+  Binary.of(x).in_units(0)
+}
+
 // A number of significand * 2^shift units.
 pub data Binary { significand: Int, shift: Size }
 
@@ -57,4 +63,12 @@ pub proof fn known_values(x: F64) {
   claim if x == -1.0 { exact_value(x) == -one() }
 
   powers_add(52, 1022)
+}
+
+pub proof fn negation_is_exact(x: F64) {
+  require x.is_finite()
+
+  claim exact_value(-x) == -exact_value(x)
+
+  prove (-x).bits() == x.bits() ^ (1 << 63)
 }

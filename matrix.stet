@@ -5,7 +5,7 @@ part proofs/matrix
 import big { Integer }
 import ./bound { Form, Ideal, precision }
 import ./distance { covers }
-import ./exact { Binary, exact_value, known_values, one }
+import ./exact { Binary, exact_value, exactly, known_values, negation_is_exact, one }
 import ./steps { Point }
 
 // Takes (x, y) to (xx * x + xy * y, yx * x + yy * y).
@@ -58,7 +58,7 @@ pub fn Matrix.normalized(self) -> Matrix {
 }
 
 internal fn Matrix.problem(self) -> BadMap? {
-  if not @entries().all(entry => entry.is_finite()) { return :not_finite }
+  if not @is_finite() { return :not_finite }
   if @entries().any(entry => entry.abs() > F64(i32.max_value())) { return :too_steep }
 
   // Only the noise of floats is let through. Shears keep area exactly, so any more would grow into
@@ -71,8 +71,20 @@ internal fn Matrix.problem(self) -> BadMap? {
 
 // The inverse of a matrix that preserves area, which takes no rounding to work out.
 internal fn Matrix.inverse(self) -> Matrix {
-  sign = @determinant().sign()
-  Matrix { xx: sign * @yy, xy: -sign * @xy, yx: -sign * @yx, yy: sign * @xx }
+  proved require @is_finite()
+
+  claim result.is_finite() and result.undoes(self)
+
+  proof negation_is_exact(@xx)
+  proof negation_is_exact(@xy)
+  proof negation_is_exact(@yx)
+  proof negation_is_exact(@yy)
+  is_reflection = exactly(@xx).mul(exactly(@yy)).compare(exactly(@xy).mul(exactly(@yx))) < 0
+  if is_reflection {
+    Matrix { xx: -@yy, xy: @xy, yx: @yx, yy: -@xx }
+  } else {
+    Matrix { xx: @yy, xy: -@xy, yx: -@yx, yy: @xx }
+  }
 }
 
 // The same map in whole numbers, with nothing rounded.
@@ -92,6 +104,12 @@ fn form(per_x: Binary, per_y: Binary, shift: Size) -> Form {
   Form { per_x: per_x.in_units(shift), per_y: per_y.in_units(shift), offset: Integer.from_int(0) }
 }
 
+internal fn Matrix.is_finite(self) -> Bool {
+  claim result == (@xx.is_finite() and @xy.is_finite() and @yx.is_finite() and @yy.is_finite())
+
+  @entries().all(entry => entry.is_finite())
+}
+
 fn Matrix.entries(self) -> [F64; 4] { [@xx, @xy, @yx, @yy] }
 
 // Whether `to` is within this distance of where the matrix would put `from`, with nothing rounded.
@@ -104,6 +122,18 @@ pub spec fn Matrix.is_within(self, distance: F64, from: Point, to: Point) -> Boo
 spec fn gap(per_x: F64, per_y: F64, from: Point, target: Int) -> Int {
   exact_value(per_x) * from.x + exact_value(per_y) * from.y - one() * target
 }
+
+// Whether this matrix times the other is the identity, scaled by just as much as the other scales
+// areas. So it's the exact inverse if the other's determinant is exactly 1 or -1.
+pub spec fn Matrix.undoes(self, other: Matrix) -> Bool {
+  area = (product(other.xx, other.yy) - product(other.xy, other.yx)).abs()
+  product(@xx, other.xx) + product(@xy, other.yx) == area
+    and product(@xx, other.xy) + product(@xy, other.yy) == 0
+    and product(@yx, other.xx) + product(@yy, other.yx) == 0
+    and product(@yx, other.xy) + product(@yy, other.yy) == area
+}
+
+spec fn product(a: F64, b: F64) -> Int { exact_value(a) * exact_value(b) }
 
 // Whether each of the ideal's fractions is equal to the float that it stands for.
 internal spec fn Matrix.is_exactly(self, ideal: Ideal) -> Bool {

@@ -48,6 +48,7 @@ test "a matrix with rounded entries is accepted once it's normalized" {
 }
 
 expect of(1.0, 2.0, 1.0, 1.0).inverse() == of(-1.0, 2.0, 1.0, -1.0)
+expect of(2.0, 7.0, 3.0, 11.0).inverse() == of(11.0, -7.0, -3.0, 2.0)
 
 test "the ideal keeps every bit of a slight entry, and stays short without one" {
   expect of(1.0, 5e-324, 0.0, 1.0).ideal().x.per_y == Integer.from_int(1)

@@ -12,7 +12,7 @@ import ./steps {
 
 // A way to move every cell of the grid to a place of its own, near where a matrix would put it.
 pub type Plan { pub readonly matrix: Matrix, steps: List<Step>, distance: F64 }
-  claim @distance.is_finite() and @distance >= 0.0
+  claim @matrix.is_finite() and @distance.is_finite() and @distance >= 0.0
   claim stays_within(@distance, @steps, @matrix)
 
 // The cell at `from` would get a coordinate that doesn't fit in an i32.
@@ -38,6 +38,8 @@ pub fn Plan.of(matrix: Matrix) -> Plan fails BadMap {
 }
 
 fn measured(matrix: Matrix, take steps: List<Step>) -> Plan {
+  require matrix.is_finite()
+
   claim identical(result.matrix, matrix) and result.steps == old steps
 
   ideal = matrix.ideal()
@@ -50,6 +52,7 @@ fn measured(matrix: Matrix, take steps: List<Step>) -> Plan {
 // The plan that puts every cell back exactly. Planning the inverse matrix afresh may not.
 pub fn Plan.inverse(self) -> Plan {
   claim result.undoes(self)
+  claim result.matrix.undoes(@matrix)
 
   measured(@matrix.inverse(), inverse(@steps))
 }

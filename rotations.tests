@@ -33,6 +33,7 @@ fn miss(ideal: Matrix, from: Point, to: Point) -> F64 {
 fn check_rules(forth: Plan, ideal: Matrix, points: [Point]) {
   back = forth.inverse()
   error = forth.max_error()
+  expect back.inverse().matrix == forth.matrix and back.inverse().max_error() == error
   for from in points {
     to = forth.move(from) catch _ {
       // Only a cell that might land outside the range may be refused.
