@@ -4,7 +4,8 @@
 - **Which factorings compete for "the smallest error bound"?** There are infinitely many. We try
   three rounded shears and a quarter turn in each of their eight arrangements, and also after each
   stage of straightening a skewed matrix with whole shears. Longer chains of rounded shears aren't
-  tried.
+  tried. Nor are other ways to straighten it: we slide rows whenever that helps, and beginning with
+  columns can pass through a stage with a slightly smaller bound (1.3603 for 1.3643, in one case).
 - **How wide is a coordinate?** We chose 32 bits. An angle or a matrix in 64-bit floats can't place
   a 64-bit coordinate to within a cell, so a wider range would leave no useful distance to state.
 - **Is a reflection an area-preserving map?** We say yes. Turns and shears can't make one, so its

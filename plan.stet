@@ -31,6 +31,13 @@ pub fn Plan.of(matrix: Matrix) -> Plan fails BadMap {
   claim fails == (matrix.problem() is not none)
   claim if succeeds { identical(result.matrix, matrix) }
 
+  // No factoring states a smaller distance, or the same one in fewer steps.
+  claim if succeeds { factorings(matrix).has(result.steps) }
+  claim if succeeds { identical(result, measured(matrix, result.steps)) }
+  claim if succeeds {
+    every steps in factorings(matrix) { not measured(matrix, steps).beats(result) }
+  }
+
   if matrix.problem() is some(problem) { fail problem }
   plans = factorings(matrix).map(steps => measured(matrix, steps))
   plans.min_by(plan => (plan.max_error(), plan.steps.size))
@@ -60,7 +67,7 @@ pub fn Plan.inverse(self) -> Plan {
 // No cell lands farther than this, in a straight line, from where the matrix would put it. It's
 // rounded up to four decimal places, and is 0 only if the plan is exact.
 pub fn Plan.max_error(self) -> F64 {
-  claim result.is_finite() and result >= 0.0
+  claim result == @distance and result.is_finite() and result >= 0.0
 
   @distance
 }
@@ -166,6 +173,10 @@ pub spec fn Plan.destination(self, from: Point) -> Point? { destination(@steps, 
 
 // Whether this is the inverse of the other plan.
 pub spec fn Plan.undoes(self, other: Plan) -> Bool { are_inverses(other.steps, @steps) }
+
+spec fn Plan.beats(self, other: Plan) -> Bool {
+  @distance < other.distance or (@distance == other.distance and @steps.size < other.steps.size)
+}
 
 spec fn stays_within(distance: F64, steps: [Step], matrix: Matrix) -> Bool {
   every from: Point {

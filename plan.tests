@@ -52,6 +52,12 @@ test "the chosen factoring has the smallest stated error" {
   expect errors.min() != errors.max()
 }
 
+test "of factorings that tie, the one with the fewest steps wins" {
+  expect "{Plan.rotation(180.0)}" == "turn 180 degrees"
+  expect "{plan_of(-1.0, 0.0, 0.0, 1.0)}" == "mirror x"
+  expect "{plan_of(1.0, 0.0, 2.5, 1.0)}" == "slide columns by 2.5000"
+}
+
 test "a reflection across an axis or a diagonal is exact" {
   swap = plan_of(0.0, 1.0, 1.0, 0.0)
   expect swap.max_error() == 0.0 and swap.move(at(2, 7)) == at(7, 2)

@@ -171,6 +171,59 @@ test "a rotation states the least bound that any quarter turn leaves the textboo
   expect least <= Plan.rotation(degrees).max_error() < least + 0.0002
 }
 
+// The same for the three shears that make any matrix, beginning with rows.
+fn three_shear_bound(m: Matrix) -> F64 {
+  if m.yx == 0.0 { return F64.infinity() }
+  var longest = 0.0
+  for a in [-1.0, 1.0] {
+    for b in [-1.0, 1.0] {
+      longest = max(longest, (m.xx + a * (m.xx - 1.0) / m.yx + b).hypot(m.yx + a) / 2.0)
+    }
+  }
+
+  longest
+}
+
+fn least_of_eight_arrangements(matrix: Matrix) -> F64 {
+  swap = Matrix { xx: 0.0, xy: 1.0, yx: 1.0, yy: 0.0 }
+  var least = F64.infinity(), rest = matrix
+  for _ in 0..4 {
+    by_columns = product(swap, product(rest, swap))
+    least = min(least, min(three_shear_bound(rest), three_shear_bound(by_columns)))
+    rest = product(Matrix { xx: 0.0, xy: -1.0, yx: 1.0, yy: 0.0 }, rest)
+  }
+
+  least
+}
+
+// Each stage shortens the second column by a whole multiple of the first, or else the other way.
+fn least_at_any_stage(m: Matrix) -> F64 {
+  overlap = m.xx * m.xy + m.yx * m.yy
+  by_rows = overlap / (m.xx * m.xx + m.yx * m.yx)
+  by_columns = overlap / (m.xy * m.xy + m.yy * m.yy)
+  least = least_of_eight_arrangements(m)
+  if by_rows.abs() <= 0.5 and by_columns.abs() <= 0.5 { return least }
+
+  (xy, yx) = if by_rows.abs() > 0.5 { (-by_rows.round(), 0.0) } else { (0.0, -by_columns.round()) }
+  min(least, least_at_any_stage(product(m, Matrix { xx: 1.0, xy, yx, yy: 1.0 })))
+}
+
+// A few shears by sixteenths multiply out exactly, so the matrix has no noise of its own.
+type Sixteenths = Int where -64 <= it <= 64
+
+test "no arrangement at any stage would give a map a smaller bound" (
+  slopes: [Sixteenths; 4],
+  is_mirrored: Bool,
+) {
+  var matrix = Matrix.rotation(0.0)
+  for slope in slopes {
+    matrix = product(matrix, Matrix { xx: F64(slope) / 16.0, xy: -1.0, yx: 1.0, yy: 0.0 })
+  }
+
+  mirror = Matrix { xx: if is_mirrored { -1.0 } else { 1.0 }, xy: 0.0, yx: 0.0, yy: 1.0 }
+  expect Plan.of(product(matrix, mirror)).max_error() < least_at_any_stage(matrix) + 0.0002
+}
+
 test "a shape that's symmetric about the origin stays so" (angle: Hundredths, x: i8, y: i8) {
   rotation = Plan.rotation(F64(angle) / 100.0)
   to = rotation.move(Point { x, y })
