@@ -8,7 +8,7 @@
 part proofs/bound
 
 import big { Integer }
-import ./steps { Point, Slope, Step, Stop, last_stop, scale }
+import ./steps { Point, Slope, Step, Stop, is_lone_turn, last_stop, scale }
 
 // Squared distances are counted in units of 1 / precision.
 pub const precision = 1 << 60
@@ -27,6 +27,10 @@ pub data Ideal { x: Form, y: Form, unit: Integer } where unit.sign() > 0
 // It takes twice as long for each step that rounds.
 pub fn squared_error(steps: [Step], ideal: Ideal) -> Integer {
   claim is_bound(result.value(), steps, ideal)
+  claim every quarters in 0..4 {
+    if is_lone_turn(steps, quarters) and ideal.is_turn(quarters) { result.value() == 0 }
+  }
+
   decreases steps.size
 
   step = steps.first() else return ideal.worst_corner()
@@ -50,6 +54,7 @@ pub fn squared_error(steps: [Step], ideal: Ideal) -> Integer {
 // rounded by this much. The unit gets finer, so that nothing has to be divided.
 fn Ideal.after(self, step: Step, rounding: Int) -> Ideal {
   claim result.follows(self, step, rounding)
+  claim if step is :turn(quarters) and @is_turn(quarters) { result.is_turn(0) }
 
   Ideal { x: @x.after(step, rounding), y: @y.after(step, rounding), unit: @unit.mul_int(scale) }
 }
@@ -89,6 +94,8 @@ fn Ideal.worst_corner(self) -> Integer {
   claim every stop: Stop {
     if stop.point() is not none { @is_near(stop, stop, result.value()) }
   }
+
+  claim if @is_turn(0) { result.value() == 0 }
 
   worst = larger(
     larger(@squared_gap(Stop { x: least, y: least }), @squared_gap(Stop { x: most, y: least })),
@@ -136,6 +143,19 @@ pub spec fn is_bound(squared: Int, steps: [Step], ideal: Ideal) -> Bool {
 // Whether `to` is within this squared distance of the ideal position of `from`.
 pub spec fn Ideal.is_near(self, from: Stop, to: Stop, squared: Int) -> Bool {
   @squared_miss(from, to) * precision <= squared * (@unit.value() * @unit.value())
+}
+
+// Whether this is exactly the rotation by 0, 1, 2 or 3 quarters.
+pub spec fn Ideal.is_turn(self, quarters: Int) -> Bool {
+  unit = @unit.value()
+  cos = if quarters == 0 { unit } else if quarters == 2 { -unit } else { 0 }
+  sin = if quarters == 1 { unit } else if quarters == 3 { -unit } else { 0 }
+  @x.per_x.value() == cos
+    and @x.per_y.value() == -sin
+    and @x.offset.value() == 0
+    and @y.per_x.value() == sin
+    and @y.per_y.value() == cos
+    and @y.offset.value() == 0
 }
 
 spec fn Ideal.squared_miss(self, from: Stop, to: Stop) -> Int {

@@ -2,15 +2,21 @@
 // steps can be undone, and bound.stet measures what they really do.
 
 import ./matrix { Matrix }
-import ./steps { Fraction, Slope, Step, Wide, scale }
+import ./steps { Fraction, Slope, Step, Wide, is_lone_turn, scale }
 
 // A slope this close to a whole number is taken for it, since a whole slope never rounds. Across
 // the range of a Point, the difference adds up to about 0.002 of a cell.
 const slope_noise = 1e-12
 
+const level = Slope { whole: 0, fraction: 0 }
+
 // Returns at least one factoring, if the matrix has no problem. Its steps are in the order that a
 // cell takes them.
 pub fn factorings(matrix: Matrix) -> List<List<Step>> {
+  claim every quarters in 0..4 {
+    if matrix.is_turn(quarters) { has_lone_turn(result, quarters) }
+  }
+
   var start = List<Step>(), rest = matrix
   if matrix.determinant() < 0.0 {
     start.push(:mirror)
@@ -20,6 +26,12 @@ pub fn factorings(matrix: Matrix) -> List<List<Step>> {
   // Each stage competes, because straightening also magnifies the noise in the matrix's floats.
   var found = List<List<Step>>()
   loop {
+    invariant every quarters in 0..4 {
+      if matrix.is_turn(quarters) {
+        has_lone_turn(found, quarters) or (start.is_empty() and rest.is_turn(quarters))
+      }
+    }
+
     for ending in shears_and_turn(rest) { found.push(start + ending) }
     (shear, straighter) = straightened(rest) else return found
     start.push(shear)
@@ -48,8 +60,18 @@ fn shortened(matrix: Matrix) -> (Slope, Matrix)? {
 
 // Three shears, beginning with either rows or columns, and then each of the four turns.
 fn shears_and_turn(matrix: Matrix) -> List<List<Step>> {
+  claim every quarters in 0..4 {
+    if matrix.is_turn(quarters) { has_lone_turn(result, quarters) }
+  }
+
   var found = List<List<Step>>(), rest = matrix
   for quarters in 0..4 {
+    invariant every all in 0..4 {
+      if matrix.is_turn(all) {
+        if all < quarters { has_lone_turn(found, all) } else { rest.is_turn(all - quarters) }
+      }
+    }
+
     turn: List<Step> = if quarters == 0 { [] } else { [:turn(quarters)] }
     if three_slopes(rest) is some((first, middle, last)) {
       found.push(moving([:slide_rows(first), :slide_columns(middle), :slide_rows(last)]) + turn)
@@ -73,6 +95,8 @@ fn shears_and_turn(matrix: Matrix) -> List<List<Step>> {
 //
 // If middle is 0 and xx isn't 1 there's no answer, and what this returns loses on its error bound.
 fn three_slopes(matrix: Matrix) -> (Slope, Slope, Slope)? {
+  claim if matrix.is_turn(0) { result == (level, level, level) }
+
   middle = without_noise(matrix.yx)
   last = if middle == 0.0 { 0.0 } else { without_noise((matrix.xx - 1.0) / middle) }
 
@@ -103,6 +127,9 @@ fn slope_of(slope: F64) -> Slope? {
 
 // Leaves out the shears that slide nothing.
 fn moving(shears: [Step]) -> List<Step> {
-  level = Slope { whole: 0, fraction: 0 }
   shears.filter(shear => shear != :slide_rows(level) and shear != :slide_columns(level))
+}
+
+spec fn has_lone_turn(factorings: [List<Step>], quarters: Int) -> Bool {
+  any steps in factorings { is_lone_turn(steps, quarters) }
 }

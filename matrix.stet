@@ -29,13 +29,29 @@ BadMap is Shown {
 
 // Turns the x axis toward the y axis. Every multiple of 90 degrees is exact.
 pub fn Matrix.rotation(degrees: F64) -> Matrix {
+  claim every quarters in 0..4 {
+    if is_turn_by(degrees, quarters) { result.is_turn(quarters) }
+  }
+
   // These two reductions lose nothing. Taking a negative angle modulo 360 would round it.
   angle = degrees.abs().floor_mod(360.0)
   quarters = (angle / 90.0).round()
   rest = (angle - quarters * 90.0).to_radians()
 
+  prove every n in 0..4 {
+    if angle == F64(90 * n) { quarters == F64(n) and rest == 0.0 }
+  } by {
+    cases n
+  }
+
   var cos = rest.cos(), sin = rest.sin()
   for quarter in 0..4 {
+    invariant every n in 0..4 {
+      if angle == F64(90 * n) {
+        Matrix { xx: cos, xy: -sin, yx: sin, yy: cos }.is_turn(min(quarter, n))
+      }
+    }
+
     if F64(quarter) < quarters { (cos, sin) = (-sin, cos) }
   }
 
@@ -58,6 +74,12 @@ pub fn Matrix.normalized(self) -> Matrix {
 }
 
 internal fn Matrix.problem(self) -> BadMap? {
+  claim every quarters in 0..4 {
+    if @is_turn(quarters) { result is none }
+  } by {
+    cases quarters
+  }
+
   if not @is_finite() { return :not_finite }
   if @entries().any(entry => entry.abs() > F64(i32.max_value())) { return :too_steep }
 
@@ -74,6 +96,11 @@ internal fn Matrix.inverse(self) -> Matrix {
   proved require @is_finite()
 
   claim result.is_finite() and result.undoes(self)
+  claim every quarters in 0..4 {
+    if @is_turn(quarters) { result.is_turn((4 - quarters) % 4) }
+  } by {
+    turn_values(self, quarters)
+  }
 
   proof negation_is_exact(@xx)
   proof negation_is_exact(@xy)
@@ -90,6 +117,11 @@ internal fn Matrix.inverse(self) -> Matrix {
 // The same map in whole numbers, with nothing rounded.
 internal fn Matrix.ideal(self) -> Ideal {
   claim @is_exactly(result)
+  claim every quarters in 0..4 {
+    if @is_turn(quarters) { result.is_turn(quarters) }
+  } by {
+    ideal_turns_too(self, result, quarters)
+  }
 
   (xx, xy, yx, yy) = (Binary.of(@xx), Binary.of(@xy), Binary.of(@yx), Binary.of(@yy))
   unit = Binary.of(1.0)
@@ -111,6 +143,29 @@ internal fn Matrix.is_finite(self) -> Bool {
 }
 
 fn Matrix.entries(self) -> [F64; 4] { [@xx, @xy, @yx, @yy] }
+
+// Whether the angle comes to 0, 1, 2 or 3 quarters once its whole turns are taken away.
+pub spec fn is_turn_by(degrees: F64, quarters: Int) -> Bool {
+  rest = degrees.abs().floor_mod(360.0)
+  match quarters {
+    0 => rest == 0.0
+    1 => rest == if degrees < 0.0 { 270.0 } else { 90.0 }
+    2 => rest == 180.0
+    3 => rest == if degrees < 0.0 { 90.0 } else { 270.0 }
+    else => false
+  }
+}
+
+// Whether this is exactly the rotation by 0, 1, 2 or 3 quarters.
+pub spec fn Matrix.is_turn(self, quarters: Int) -> Bool {
+  match quarters {
+    0 => @xx == 1.0 and @xy == 0.0 and @yx == 0.0 and @yy == 1.0
+    1 => @xx == 0.0 and @xy == -1.0 and @yx == 1.0 and @yy == 0.0
+    2 => @xx == -1.0 and @xy == 0.0 and @yx == 0.0 and @yy == -1.0
+    3 => @xx == 0.0 and @xy == 1.0 and @yx == -1.0 and @yy == 0.0
+    else => false
+  }
+}
 
 // Whether `to` is within this distance of where the matrix would put `from`, with nothing rounded.
 pub spec fn Matrix.is_within(self, distance: F64, from: Point, to: Point) -> Bool {

@@ -8,6 +8,19 @@ test "multiples of 90 degrees are exact, however many turns they make" {
   expect Matrix.rotation(turns + 270.0) == of(0.0, 1.0, -1.0, 0.0)
 }
 
+type Doublings = Int where 0 <= it <= 980
+
+// The proof about quarter turns relies on floor_mod, so this tries that on multiples of every size.
+test "any multiple of 90 degrees that a float can hold is exact" (
+  count: i32,
+  doublings: Doublings,
+) {
+  shift = each(0, 1, doublings)
+  quarters = (Int(count) * (1 << min(shift, 2))).floor_mod(4)
+  (cos, sin) = [(1.0, 0.0), (0.0, 1.0), (-1.0, 0.0), (0.0, -1.0)][quarters]
+  expect Matrix.rotation((F64(count) * 90.0).ldexp(shift)) == of(cos, -sin, sin, cos)
+}
+
 test "a huge angle is reduced exactly" {
   // 2^1000 leaves 16 when it's divided by 360.
   expect Matrix.rotation(F64(2).powi(1000)) == Matrix.rotation(16.0)

@@ -5,9 +5,10 @@ part proofs/plan
 import ./bound { Ideal, is_bound, squared_error }
 import ./distance { covers, stated_distance }
 import ./factor { factorings }
-import ./matrix { BadMap, Matrix, bound_carries_over }
+import ./matrix { BadMap, Matrix, bound_carries_over, is_turn_by, lands_on_a_column }
 import ./steps {
-  Point, Step, are_inverses, destination, inverse, inverse_restores, move, never_collide,
+  Point, Step, are_inverses, destination, inverse, inverse_restores, is_lone_turn, move,
+  never_collide,
 }
 
 // A way to move every cell of the grid to a place of its own, near where a matrix would put it.
@@ -24,12 +25,22 @@ Overflow is Shown {
 
 // Plans a rotation about (0, 0). A positive angle turns the x axis toward the y axis, which is
 // clockwise on a screen where y grows downward.
-pub fn Plan.rotation(degrees: F64) -> Plan fails BadMap { Plan.of(Matrix.rotation(degrees)) }
+pub fn Plan.rotation(degrees: F64) -> Plan fails BadMap {
+  claim every quarters in 0..4 {
+    if is_turn_by(degrees, quarters) { succeeds and result.is_turn(quarters) }
+  }
+
+  Plan.of(Matrix.rotation(degrees))
+}
 
 // Plans a linear map whose determinant is 1 or -1, by the factoring with the smallest max_error.
 pub fn Plan.of(matrix: Matrix) -> Plan fails BadMap {
   claim fails == (matrix.problem() is not none)
   claim if succeeds { identical(result.matrix, matrix) }
+
+  claim every quarters in 0..4 {
+    if matrix.is_turn(quarters) { succeeds and result.is_turn(quarters) }
+  }
 
   // No factoring states a smaller distance, or the same one in fewer steps.
   claim if succeeds { factorings(matrix).has(result.steps) }
@@ -40,14 +51,25 @@ pub fn Plan.of(matrix: Matrix) -> Plan fails BadMap {
 
   if matrix.problem() is some(problem) { fail problem }
   plans = factorings(matrix).map(steps => measured(matrix, steps))
-  plans.min_by(plan => (plan.max_error(), plan.steps.size))
+  best = plans.min_by(plan => (plan.max_error(), plan.steps.size))
     else panic("the shears fit when the largest entry is the middle slope")
+  prove every quarters in 0..4 {
+    if matrix.is_turn(quarters) { best.is_turn(quarters) }
+  } by {
+    prove best.distance == 0.0 and best.steps.size <= min(quarters, 1)
+    only_the_turn_is_as_good(best, quarters)
+  }
+
+  best
 }
 
 fn measured(matrix: Matrix, take steps: List<Step>) -> Plan {
   require matrix.is_finite()
 
   claim identical(result.matrix, matrix) and result.steps == old steps
+  claim every quarters in 0..4 {
+    if matrix.is_turn(quarters) and is_lone_turn(old steps, quarters) { result.distance == 0.0 }
+  }
 
   ideal = matrix.ideal()
   squared = squared_error(steps, ideal)
@@ -60,6 +82,9 @@ fn measured(matrix: Matrix, take steps: List<Step>) -> Plan {
 pub fn Plan.inverse(self) -> Plan {
   claim result.undoes(self)
   claim result.matrix.undoes(@matrix)
+  claim every quarters in 0..4 {
+    if @is_turn(quarters) { result.is_turn((4 - quarters) % 4) }
+  }
 
   measured(@matrix.inverse(), inverse(@steps))
 }
@@ -173,6 +198,11 @@ pub spec fn Plan.destination(self, from: Point) -> Point? { destination(@steps, 
 
 // Whether this is the inverse of the other plan.
 pub spec fn Plan.undoes(self, other: Plan) -> Bool { are_inverses(other.steps, @steps) }
+
+// Whether the plan is just a turn by 0, 1, 2 or 3 quarters, and states no error.
+pub spec fn Plan.is_turn(self, quarters: Int) -> Bool {
+  @matrix.is_turn(quarters) and is_lone_turn(@steps, quarters) and @distance == 0.0
+}
 
 spec fn Plan.beats(self, other: Plan) -> Bool {
   @distance < other.distance or (@distance == other.distance and @steps.size < other.steps.size)

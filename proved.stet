@@ -3,6 +3,7 @@
 // gives it, so these calls also get the claims on maps and grids proved for Text.
 
 import ./grid { Grid, every_position_has_a_place, inner_frames_are_smaller }
+import ./matrix { is_turn_by }
 import ./plan { Plan, keeps_apart, moves_all_back, moves_back }
 import ./steps { Point }
 
@@ -24,6 +25,34 @@ pub fn the_inverse_restores_a_cell(plan: Plan, from: Point) -> Bool {
   back = plan.inverse()
   proof moves_back(plan, back, from, to)
   back.move(to) == from
+}
+
+// Every multiple of 90 degrees has a plan that states no error, and so does its inverse. A cell
+// lands exactly where it should, and is refused only if that place isn't a Point.
+pub fn quarter_turns_have_no_error(degrees: F64, quarters: Int, from: Point) -> Bool {
+  proved require is_turn_by(degrees, quarters)
+
+  claim succeeds and result
+
+  (x, y) = match quarters {
+    0 => (Int(from.x), Int(from.y))
+    1 => (-Int(from.y), Int(from.x))
+    2 => (-Int(from.x), -Int(from.y))
+    else => (Int(from.y), -Int(from.x))
+  }
+
+  plan = Plan.rotation(degrees)
+  if plan.max_error() != 0.0 or plan.inverse().max_error() != 0.0 { return false }
+  to = plan.move(from) catch _ { return i32.of(x) is none or i32.of(y) is none }
+  to.x == x and to.y == y
+}
+
+// The prover can't follow floor_mod for every angle, so this has it work out the usual ones.
+pub proof fn the_usual_angles_are_quarter_turns() {
+  claim is_turn_by(0.0, 0) and is_turn_by(360.0, 0) and is_turn_by(-360.0, 0)
+  claim is_turn_by(90.0, 1) and is_turn_by(-270.0, 1)
+  claim is_turn_by(180.0, 2) and is_turn_by(-180.0, 2)
+  claim is_turn_by(270.0, 3) and is_turn_by(-90.0, 3)
 }
 
 pub fn the_inverse_restores_a_set(plan: Plan, points: Set<Point>) -> Bool {

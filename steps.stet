@@ -125,6 +125,15 @@ pub spec fn destination(steps: [Step], from: Point) -> Point? {
   (try last_stop(steps, from.stop())).point()
 }
 
+// Whether the steps are one turn by this many quarters, or nothing at all for 0.
+pub spec fn is_lone_turn(steps: [Step], quarters: Int) -> Bool {
+  if quarters == 0 {
+    steps.size == 0
+  } else {
+    steps.size == 1 and steps[0] is :turn(n) and n == quarters
+  }
+}
+
 pub spec fn are_inverses(forth: [Step], back: [Step]) -> Bool {
   back.size == forth.size
     and every i in 0..forth.size { back[forth.size - 1 - i] == forth[i].inverse() }

@@ -49,3 +49,64 @@ proof fn rescaled(
   mul_monotonic(squared * (new_unit * new_unit), distance * distance * precision, unit * unit)
   prove (new_x * new_x + new_y * new_y) * (unit * unit) <= distance * distance * (unit * unit)
 }
+
+proof fn turn_values(matrix: Matrix, quarters: Int) {
+  claim if matrix.is_turn(quarters) {
+    cos = if quarters == 0 { one() } else if quarters == 2 { -one() } else { 0 }
+    sin = if quarters == 1 { one() } else if quarters == 3 { -one() } else { 0 }
+    exact_value(matrix.xx) == cos
+      and exact_value(matrix.xy) == -sin
+      and exact_value(matrix.yx) == sin
+      and exact_value(matrix.yy) == cos
+  }
+
+  known_values(matrix.xx)
+  known_values(matrix.xy)
+  known_values(matrix.yx)
+  known_values(matrix.yy)
+}
+
+proof fn ideal_turns_too(matrix: Matrix, ideal: Ideal, quarters: Int) {
+  require matrix.is_exactly(ideal), matrix.is_turn(quarters)
+
+  claim ideal.is_turn(quarters)
+
+  whole_ratios(matrix.xx, ideal.x.per_x, ideal.unit)
+  whole_ratios(matrix.xy, ideal.x.per_y, ideal.unit)
+  whole_ratios(matrix.yx, ideal.y.per_x, ideal.unit)
+  whole_ratios(matrix.yy, ideal.y.per_y, ideal.unit)
+}
+
+proof fn whole_ratios(entry: F64, count: Integer, unit: Integer) {
+  require is_ratio(entry, count, unit)
+
+  claim if entry == 0.0 { count.value() == 0 }
+  claim if entry == 1.0 { count.value() == unit.value() }
+  claim if entry == -1.0 { count.value() == -unit.value() }
+
+  known_values(entry)
+}
+
+// With no error, a turn takes the neighbors of (0, 0) to the matrix's columns.
+internal proof fn lands_on_a_column(
+  matrix: Matrix,
+  quarters: Int,
+  distance: F64,
+  from: Point,
+  to: Point,
+) {
+  require matrix.is_turn(quarters), distance == 0.0, matrix.is_within(distance, from, to)
+
+  claim if from == (Point { x: 1, y: 0 }) { F64(to.x) == matrix.xx and F64(to.y) == matrix.yx }
+  claim if from == (Point { x: 0, y: 1 }) { F64(to.x) == matrix.xy and F64(to.y) == matrix.yy }
+
+  known_values(distance)
+  turn_values(matrix, quarters)
+  both_are_zero(gap(matrix.xx, matrix.xy, from, to.x), gap(matrix.yx, matrix.yy, from, to.y))
+}
+
+proof fn both_are_zero(x: Int, y: Int) {
+  require x * x + y * y <= 0
+
+  claim x == 0 and y == 0
+}

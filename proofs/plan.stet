@@ -47,3 +47,19 @@ proof fn stated_bound_holds(
     }
   }
 }
+
+// Any other single step would misplace a neighbor of (0, 0).
+proof fn only_the_turn_is_as_good(plan: Plan, quarters: Int) {
+  require plan.matrix.is_turn(quarters), plan.distance == 0.0, plan.steps.size <= min(quarters, 1)
+
+  claim is_lone_turn(plan.steps, quarters)
+
+  (right, below) = (Point { x: 1, y: 0 }, Point { x: 0, y: 1 })
+  if plan.destination(right) is some(to) {
+    lands_on_a_column(plan.matrix, quarters, plan.distance, right, to)
+  }
+
+  if plan.destination(below) is some(to) {
+    lands_on_a_column(plan.matrix, quarters, plan.distance, below, to)
+  }
+}
