@@ -1,3 +1,5 @@
+import random
+
 fn of(xx: F64, xy: F64, yx: F64, yy: F64) -> Matrix { Matrix { xx, xy, yx, yy } }
 
 test "multiples of 90 degrees are exact, however many turns they make" {
@@ -49,6 +51,44 @@ test "only a matrix that preserves area is accepted" {
   expect of(1.0, 3e9, 0.0, 1.0).problem() == :too_steep
 }
 
+test "the determinant may be off by 1e-12 of its products, up to 0.01" {
+  sign = each(1.0, -1.0)
+  off = each(1.0, -1.0)
+  expect of(sign, 0.0, 0.0, 1.0 + off * 0.9e-12).problem() is none
+  expect of(sign, 0.0, 0.0, 1.0 + off * 1.1e-12).problem() is :changes_area(_)
+
+  // Here the two products add up to 2e6, and then to 2e12.
+  expect of(sign * 1e3, 1e3, sign * 1e3, 1e3 + (1.0 + off * 1.9e-6) / 1e3).problem() is none
+  expect of(sign * 1e3, 1e3, sign * 1e3, 1e3 + (1.0 + off * 2.1e-6) / 1e3).problem()
+    is :changes_area(_)
+  expect of(sign * 1e6, 1e6, sign * 1e6, 1e6 + (1.0 + off * 0.009) / 1e6).problem() is none
+  expect of(sign * 1e6, 1e6, sign * 1e6, 1e6 + (1.0 + off * 0.011) / 1e6).problem()
+    is :changes_area(_)
+}
+
+test "each entry may be as large as an i32, and no larger" {
+  (size, problem): (F64, BadMap?) = each((2147483647.0, none), (2147483647.5, :too_steep))
+  entry = size * each(1.0, -1.0)
+  matrix = each(
+    of(entry, 1.0, 1.0, 0.0),
+    of(1.0, entry, 0.0, 1.0),
+    of(1.0, 0.0, entry, 1.0),
+    of(0.0, 1.0, 1.0, entry),
+  )
+
+  expect matrix.problem() == problem
+}
+
+test "the determinant is right to its last bits, however its products cancel" (seed: u32) {
+  var rng = random.new(seed)
+  entries = List.filled_by(3, _ => (rng.float() - 0.5).ldexp(rng.below(32)))
+  (xx, xy, yx) = (entries[0], entries[1], entries[2])
+  yy = (1.0 + xy * yx) / xx
+  exact = exactly(xx).mul(exactly(yy)).sub(exactly(xy).mul(exactly(yx)))
+  nearest = exact.divide_to_float(exactly(1.0).pow(2)) else panic("it's finite")
+  expect (of(xx, xy, yx, yy).determinant() - nearest).abs() <= nearest.abs() * 2.0 * F64.epsilon()
+}
+
 test "the determinant survives products that are too large for a float to hold exactly" {
   expect of(1836311903.0, 1134903170.0, 1134903170.0, 701408733.0).determinant() == -1.0
 }
@@ -57,6 +97,8 @@ test "a matrix with rounded entries is accepted once it's normalized" {
   rough = of(0.866, -0.5, 0.5, 0.866)
   expect rough.problem() is :changes_area(_)
   expect rough.normalized().problem() is none
+  expect of(2.0, 14.0, 6.0, 44.0).normalized() == of(1.0, 7.0, 3.0, 22.0)
+  expect of(0.0, 3.0, 3.0, 0.0).normalized() == of(0.0, 1.0, 1.0, 0.0)
   expect of(1.0, 2.0, 2.0, 4.0).normalized().problem() == :not_finite
 }
 

@@ -100,6 +100,47 @@ test "the steepest and the slightest maps keep the rules" {
   check_rules(Plan.of(ideal), ideal, sample_points(1))
 }
 
+// A steep map refuses nearly every cell, so this adds those that it brings near the origin.
+fn with_narrow_band(points: [Point], plan: Plan) -> List<Point> {
+  back = plan.inverse()
+  var all = copy points
+  for to in points {
+    all.push(back.move(to) catch _ { continue })
+  }
+
+  all
+}
+
+test "a map keeps the rules however steep it is, or near to an axis" (seed: u32) {
+  var rng = random.new(seed)
+  xx = (rng.float() * 30.9).exp2()
+  var ideal = Matrix { xx, xy: 0.0, yx: 0.0, yy: each(1.0, -1.0) / xx }
+  before = 90.0 * F64(rng.below(4)) + 90.0 * (-rng.float() * 60.0).exp2()
+  ideal = product(Matrix.rotation(rng.float() * 360.0), product(ideal, Matrix.rotation(before)))
+
+  // Rounding in those products changes the area of some of the steepest, which have no plan.
+  plan = Plan.of(ideal) catch :changes_area(_) { return }
+  check_rules(plan, ideal, with_narrow_band(sample_points(seed), plan))
+}
+
+// Whole shears of up to this many bits are multiplied together for as long as the entries fit.
+type SlopeBits = Int where 1 <= it <= 31
+
+test "a matrix of whole numbers is exact, up to the largest" (bits: SlopeBits, seed: u32) {
+  var rng = random.new(seed), xx = each(1, -1), xy = 0, yx = 0, yy = 1
+  for _ in 0..100 {
+    slope = rng.below((2 << bits) + 1) - (1 << bits)
+    (next_x, next_y) = (yx + slope * xx, yy + slope * xy)
+    if max(next_x.abs(), next_y.abs()) > i32.max_value() { continue }
+    (xx, xy, yx, yy) = (next_x, next_y, -xx, -xy)
+  }
+
+  ideal = Matrix { xx: F64(xx), xy: F64(xy), yx: F64(yx), yy: F64(yy) }
+  plan = Plan.of(ideal)
+  expect plan.max_error() == 0.0 and plan.inverse().max_error() == 0.0
+  check_rules(plan, ideal, with_narrow_band(sample_points(seed), plan))
+}
+
 test "the stated distance is nearly reached, and no two cells land together" {
   degrees = each(7.0, 30.5, 44.0, 100.0, -161.0)
   rotation = Plan.rotation(degrees)
