@@ -8,6 +8,12 @@ test "a distance is rounded up to four places, with a little to spare" {
   expect stated_distance(square_of(1000)) == 1000.0001
 }
 
+// The exact check knows only the matrix, so nothing else would miss this margin.
+test "there's room for a sine whose last bit is wrong" {
+  squared = Integer.from_float(F64(precision) * 0.499991 * 0.499991) else panic("it's finite")
+  expect stated_distance(squared) == 0.5001
+}
+
 // The steepest steps that can be tried leave a squared error of well under 2^700.
 type Shift = Int where 0 <= it <= 700
 

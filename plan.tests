@@ -35,6 +35,12 @@ test "no rotation states an error of more than 1.12 cells" {
   expect Plan.rotation(F64(each(-24..24)) * 7.5 + nudge).max_error() <= 1.12
 }
 
+// A slope that's wrongly taken for a whole number adds up to whole cells far from the origin.
+test "nor does one at any distance from a quarter turn" {
+  nudge = each(1.0, -1.0) * F64(1).ldexp(-each(0..60))
+  expect Plan.rotation(each(0.0, 90.0, 180.0, 270.0) + nudge).max_error() <= 1.12
+}
+
 test "an angle that only just misses a quarter turn isn't called exact" {
   expect Plan.rotation(each(1e-30, 90.00000000000001)).max_error() > 0.0
 }

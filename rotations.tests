@@ -270,3 +270,16 @@ test "a shape that's symmetric about the origin stays so" (angle: Hundredths, x:
   to = rotation.move(Point { x, y })
   expect rotation.move(Point { x: -i32(x), y: -i32(y) }) == Point { x: -to.x, y: -to.y }
 }
+
+test "each failure says what went wrong" {
+  expect "{BadMap.not_finite}" == "the angle or the matrix isn't finite"
+  expect "{BadMap.changes_area(2.0)}" == "the matrix's determinant is 2, and not 1 or -1"
+  expect "{BadMap.too_steep}".contains("too large for 32-bit coordinates")
+  expect "{BadGrid.ragged}".contains("whole rows")
+  expect "{BadGrid.out_of_range}".contains("beyond the range")
+
+  overflow = Overflow { from: Point { x: 3, y: -4 } }
+  too_large = TooLarge { width: 5, height: 7 }
+  expect "{overflow}" == "the cell at (3, -4) would move out of range"
+  expect "{too_large}" == "the moved grid would be 5 by 7, which exceeds max_area"
+}
