@@ -152,8 +152,11 @@ pub fn Grid.moved_by(take self, plan: Plan, max_area: Size = 1 << 30) -> Grid<T>
   }
 
   proof targets_differ(before, plan, targets)
+  proof targets_have_sources(before, plan, targets)
   Grid { frame: _, slots } = take self
-  Grid { frame, slots: scattered(slots, targets, frame) }
+  moved = Grid { frame, slots: scattered(slots, targets, frame) }
+  proof only_targets_are_filled(before.slots, targets, moved)
+  moved
 }
 
 // Where the cell in each slot goes.

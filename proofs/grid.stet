@@ -81,6 +81,31 @@ proof fn targets_differ<T: Owned>(grid: Grid<T>, plan: Plan, targets: [Point?]) 
   }
 }
 
+proof fn targets_have_sources<T: Owned>(grid: Grid<T>, plan: Plan, targets: [Point?]) {
+  require are_targets(grid, plan, targets)
+
+  claim every i, target in targets {
+    if target is some(to) {
+      any from: Point { grid.get(from) is not none and plan.destination(from) == to }
+    }
+  } by {
+    if grid.frame.place(i) is some(from) {
+      prove grid.frame.has(from) and grid.frame.index(from) == i
+      prove grid.get(from) is not none
+    }
+  }
+}
+
+proof fn only_targets_are_filled<T: Owned>(slots: [T?], targets: [Point?], moved: Grid<T>) {
+  require is_scattered(slots, targets, moved.frame, moved.slots)
+
+  claim every to: Point {
+    if moved.get(to) is not none {
+      any target in targets { target == to }
+    }
+  }
+}
+
 proof fn frame_is_needed<T: Owned>(grid: Grid<T>, plan: Plan, targets: [Point?], frame: Frame) {
   require are_targets(grid, plan, targets), is_around(targets, frame)
 
