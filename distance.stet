@@ -10,10 +10,7 @@ pub fn stated_distance(squared: Integer) -> F64 {
   claim covers(result, squared.value())
   claim (result == 0.0) == (squared.value() == 0)
 
-  if squared.is_zero() {
-    proof known_values(0.0)
-    return 0.0
-  }
+  if squared.is_zero() { return 0.0 }
 
   estimate = squared.to_float() else panic("a few steps can't make so large an error")
   distance = (estimate / F64(precision)).sqrt()

@@ -69,6 +69,4 @@ pub proof fn negation_is_exact(x: F64) {
   require x.is_finite()
 
   claim exact_value(-x) == -exact_value(x)
-
-  prove (-x).bits() == x.bits() ^ (1 << 63)
 }

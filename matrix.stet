@@ -76,8 +76,6 @@ pub fn Matrix.normalized(self) -> Matrix {
 internal fn Matrix.problem(self) -> BadMap? {
   claim every quarters in 0..4 {
     if @is_turn(quarters) { result is none }
-  } by {
-    cases quarters
   }
 
   if not @is_finite() { return :not_finite }
@@ -98,14 +96,16 @@ internal fn Matrix.inverse(self) -> Matrix {
   claim result.is_finite() and result.undoes(self)
   claim every quarters in 0..4 {
     if @is_turn(quarters) { result.is_turn((4 - quarters) % 4) }
-  } by {
-    turn_values(self, quarters)
   }
 
-  proof negation_is_exact(@xx)
-  proof negation_is_exact(@xy)
-  proof negation_is_exact(@yx)
-  proof negation_is_exact(@yy)
+  // Each entry is either copied or negated.
+  proof {
+    negation_is_exact(@xx)
+    negation_is_exact(@xy)
+    negation_is_exact(@yx)
+    negation_is_exact(@yy)
+  }
+
   is_reflection = exactly(@xx).mul(exactly(@yy)).compare(exactly(@xy).mul(exactly(@yx))) < 0
   if is_reflection {
     Matrix { xx: -@yy, xy: @xy, yx: @yx, yy: -@xx }

@@ -86,7 +86,7 @@ pub fn the_inverse_restores_a_grid(
   moved = grid.moved_by(plan, max_area) catch _ { return true }
   back = plan.inverse()
   proof moves_all_back(plan, back)
-  prove moved.fits(grid.frame, back)
+  prove moved.fits(grid.frame, back)  // So the way back needs a frame inside the first one.
   proof inner_frames_are_smaller(grid.frame)
   restored = moved.moved_by(back, max_area: grid.frame.width * grid.frame.height)
   restored.get(place) == grid.get(place)
@@ -118,7 +118,6 @@ pub fn the_inverse_restores_a_picture(
   }
 
   prove restored.get(corner) is not none and restored.get(last) is not none
-  prove restored.frame == picture.frame
   proof every_position_has_a_place(picture.frame)
   restored.frame == picture.frame and restored.values(background) == pixels
 }

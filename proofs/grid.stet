@@ -91,7 +91,6 @@ proof fn targets_have_sources<T: Owned>(grid: Grid<T>, plan: Plan, targets: [Poi
   } by {
     if grid.frame.place(i) is some(from) {
       prove grid.frame.has(from) and grid.frame.index(from) == i
-      prove grid.get(from) is not none
     }
   }
 }
@@ -111,17 +110,13 @@ proof fn frame_is_needed<T: Owned>(grid: Grid<T>, plan: Plan, targets: [Point?],
 
   claim grid.needs(frame, plan)
 
-  prove grid.fits(frame, plan)
   prove every other: Frame {
     if grid.fits(other, plan) { frame.is_inside(other) }
   } by {
     prove every i, target in targets {
       if target is some(to) { other.has(to) }
     } by {
-      if grid.frame.place(i) is some(from) {
-        prove grid.frame.has(from) and grid.frame.index(from) == i
-        prove grid.get(from) is not none
-      }
+      if grid.frame.place(i) is some(from) { prove grid.get(from) is not none }
     }
   }
 }

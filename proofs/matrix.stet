@@ -42,9 +42,6 @@ proof fn rescaled(
 
   claim new_x * new_x + new_y * new_y <= distance * distance
 
-  prove (new_x * unit) * (new_x * unit) == (x * new_unit) * (x * new_unit)
-  prove (new_y * unit) * (new_y * unit) == (y * new_unit) * (y * new_unit)
-
   mul_monotonic((x * x + y * y) * precision, squared * (unit * unit), new_unit * new_unit)
   mul_monotonic(squared * (new_unit * new_unit), distance * distance * precision, unit * unit)
   prove (new_x * new_x + new_y * new_y) * (unit * unit) <= distance * distance * (unit * unit)
@@ -60,10 +57,10 @@ proof fn turn_values(matrix: Matrix, quarters: Int) {
       and exact_value(matrix.yy) == cos
   }
 
-  known_values(matrix.xx)
-  known_values(matrix.xy)
-  known_values(matrix.yx)
-  known_values(matrix.yy)
+  known_values(matrix.xx)  // cos
+  known_values(matrix.xy)  // -sin
+  known_values(matrix.yx)  // sin
+  known_values(matrix.yy)  // cos
 }
 
 proof fn ideal_turns_too(matrix: Matrix, ideal: Ideal, quarters: Int) {
