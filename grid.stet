@@ -80,7 +80,11 @@ pub fn Grid.with_holes(take slots: List<T?>, width: Size, corner: Point = origin
 
 // Returns the cell at a place, or none if that's empty or outside the frame.
 pub fn Grid.get(self, place: Point) -> read T? {
-  claim if not @frame.has(place) { result is none }
+  claim if @frame.has(place) {
+    identical(result, @slots[@frame.position(place)])
+  } else {
+    result is none
+  }
 
   if @frame.has(place) { try @slots[@frame.index(place)] } else { none }
 }

@@ -26,6 +26,7 @@ Overflow is Shown {
 // Plans a rotation about (0, 0). A positive angle turns the x axis toward the y axis, which is
 // clockwise on a screen where y grows downward.
 pub fn Plan.rotation(degrees: F64) -> Plan fails BadMap {
+  claim if succeeds { identical(result.matrix, Matrix.rotation(degrees)) }
   claim every quarters in 0..4 {
     if is_turn_by(degrees, quarters) { succeeds and result.is_turn(quarters) }
   }
@@ -37,7 +38,6 @@ pub fn Plan.rotation(degrees: F64) -> Plan fails BadMap {
 pub fn Plan.of(matrix: Matrix) -> Plan fails BadMap {
   claim fails == (matrix.problem() is not none)
   claim if succeeds { identical(result.matrix, matrix) }
-
   claim every quarters in 0..4 {
     if matrix.is_turn(quarters) { succeeds and result.is_turn(quarters) }
   }

@@ -94,7 +94,11 @@ pub fn inverse(steps: [Step]) -> List<Step> {
   steps.reversed().map(step => step.inverse())
 }
 
-internal fn Point.stop(self) -> Stop { Stop { x: @x, y: @y } }
+internal fn Point.stop(self) -> Stop {
+  claim result.x == @x and result.y == @y
+
+  Stop { x: @x, y: @y }
+}
 
 pub fn Stop.point(self) -> Point? {
   claim (result is not none) == (-(1 << 31) <= @x < 1 << 31 and -(1 << 31) <= @y < 1 << 31)
