@@ -18,6 +18,8 @@
 4. Every cell lands within the plan's stated distance of its ideal position.
 5. A cell whose coordinates would overflow is refused, and never wraps around.
 6. Of the factorings that are tried, I get the one with the smallest stated distance.
+7. A grid gives back the values that I put in, each in its place.
+8. A moved grid gets the smallest frame, and is too large only if that frame is.
 
 ## Other rules that a user would notice
 - A matrix's determinant may differ from 1 or -1 only by the noise of floats: 1e-12 of the size of
@@ -29,7 +31,7 @@
 - The stated distance covers the whole range of coordinates. For a very skewed matrix, noise in its
   floats can make that much larger than any error near the origin.
 - An inverse plan states its own distance, which for a skewed matrix may be larger than the plan's.
+  It's measured from the inverse plan's own matrix.
 - A shear rounds halves away from zero, so a shape that's symmetric about (0, 0) stays so.
 - A moved grid's frame drops any empty border, so a round trip restores the cells but not such a
   border. A grid with no cells moves to a frame of 0 by 0 at (0, 0).
-- A moved set or map keeps its order.

@@ -58,19 +58,49 @@ core, planning a rotation takes about 0.1 ms, and moving a grid about 30 ns a ce
 for 4096 by 4096. While it's moved, a grid needs 12 bytes of scratch space for each place.
 
 ## What's proved
-- No two cells land together, under any plan.
-- The inverse plan accepts every cell that the plan has moved, and puts it back exactly.
-- Every cell lands within the plan's error bound of where the plan's matrix would put it, anywhere
-  in the range of coordinates. That's proved in exact integers. Converting the matrix to those
-  integers, and the bound to the float that `max_error` returns, is only tested.
-- A cell is refused exactly when its destination doesn't fit in an `i32`, or a place on its way
-  doesn't fit in 64 bits. A set, a map or a grid fails with `Overflow` exactly when one of its cells
-  is refused.
-- A moved set, map or grid has each cell where `move` sends it, with its value, and has no others.
-  For maps and grids, the proof is checked with Text values.
+These hold for every call that returns. proved.stet has the rules that span several calls.
+
+- **No two cells land together,** under any plan. A moved set, map or grid has each cell where
+  `move` sends it, with its value, and has no others. A set or a map keeps its order.
+- **The inverse restores everything.** It accepts every cell, set, map or grid that the plan has
+  moved, and puts it back exactly. A grid needs no more `max_area` on the way back than it had to
+  begin with. A picture with at least one pixel, and no holes, gets back its frame and its `values`.
+- **Quarter turns have no error.** The plan and its inverse both state 0. Each cell lands exactly
+  where it should, and is refused only if that's out of range. The proof covers the four matrices,
+  and each angle that std's `floor_mod` reduces to 0, 90, 180 or 270. That it does so is proved for
+  the multiples of 90 from -360 to 360, and only tested beyond them.
+- **Every cell lands within `plan.max_error()` of where `plan.matrix` would put it,** anywhere in
+  the range of coordinates. The claim uses the exact values of those floats. Its last link is
+  checked at run time, as the next section says.
+- **An inverse plan's matrix is the inverse of the plan's,** exactly so if the determinant is exactly
+  1 or -1. Otherwise it's the true inverse times the size of the determinant.
+- **The smallest bound wins.** Of the factorings that are tried, none would state a smaller
+  distance, or the same one in fewer steps. Which ones are tried is only tested.
+- **Overflow is refused.** A cell is refused exactly when its destination doesn't fit in an `i32`, or
+  a place on its way doesn't fit in 64 bits. A set, a map or a grid fails with `Overflow` exactly
+  when one of its cells is refused, and names such a cell.
+- **A moved grid gets the smallest frame that holds its cells.** If no cell is refused, it fails with
+  `TooLarge` exactly when that frame has more than `max_area` places, and reports that frame's size.
+- **A grid holds what it was given.** `Grid.of` and `Grid.with_holes` put the values in rows from the
+  corner, and fail exactly when the rows are ragged or out of range. `get` and `values` read them
+  back, with the background in the holes.
+
+The claims on maps and grids are generic, and are proved for the types of value that this package
+gives them, which include Text for both and `u32` for grids.
+
+## What's checked at run time
+The error bound is proved in exact integers, and then floats take its square root and round it up.
+Whenever a plan is made, that float is checked against the bound in exact arithmetic, and planning
+would panic if it fell short. That it never does is only tested.
 
 ## What's only tested
-- The sines and cosines of angles, and which matrices are accepted.
-- That the chosen factoring has the smallest bound, and how small that is: under 1.12 for rotations,
-  and 0 for quarter turns and whole matrices.
-- Making a grid, reading its `values`, that a moved grid's frame is the smallest, and `TooLarge`.
+- That an angle's matrix has the right sine and cosine, apart from quarter turns. `max_error` has a
+  margin for their last bits.
+- Which other matrices are accepted, `determinant` and `normalized`, and that planning always ends
+  without a panic.
+- That all the factorings in NOTES.md are tried, and that their bounds are no larger than they need
+  to be. A separate model checks both, for rotations and for other maps.
+- How small the stated distance is: under 1.12 for rotations, and 0 for whole matrices other than
+  quarter turns.
+- That a cell is only refused if its ideal position is out of range, or within `max_error` of that.
+- The default `max_area`, and the words for plans and failures.
