@@ -45,6 +45,12 @@ test "an angle that only just misses a quarter turn isn't called exact" {
   expect Plan.rotation(each(1e-30, 90.00000000000001)).max_error() > 0.0
 }
 
+// This angle shifts the farthest cell by 0.0053, so rounded shears can only do worse.
+test "an angle that's too slight to move any cell is planned as staying in place" {
+  plan = Plan.rotation(1e-10)
+  expect plan.max_error() == 0.0054 and "{plan}" == "stay in place"
+}
+
 test "the chosen factoring has the smallest stated error" {
   matrix = each(
     Matrix.rotation(50.0),
