@@ -265,6 +265,22 @@ test "no arrangement at any stage would give a map a smaller bound" (
   expect Plan.of(product(matrix, mirror)).max_error() < least_at_any_stage(matrix) + 0.0002
 }
 
+// The exact plan for a whole matrix is also a factoring of any map near that one.
+test "a map that's nearly whole does at least as well as the whole one's steps" (seed: u32) {
+  var rng = random.new(seed), whole = Matrix { xx: each(1.0, -1.0), xy: 0.0, yx: 0.0, yy: 1.0 }
+  for _ in 0..rng.below(4) {
+    whole = product(whole, Matrix { xx: F64(rng.below(7) - 3), xy: -1.0, yx: 1.0, yy: 0.0 })
+  }
+
+  nudges = List.filled_by(3, _ => (rng.float() - 0.5).ldexp(-28 - rng.below(16)))
+  (squeeze, xy, yx) = (nudges[0], nudges[1], nudges[2])
+  nudged = product(Matrix { xx: 1.0 + squeeze, xy, yx, yy: 1.0 - squeeze }, whole)
+
+  // Those steps would miss by the most at a corner of the range.
+  drift = max((squeeze + xy).hypot(yx - squeeze), (squeeze - xy).hypot(yx + squeeze)).ldexp(31)
+  expect Plan.of(nudged).max_error() < drift + 0.0002
+}
+
 test "a shape that's symmetric about the origin stays so" (angle: Hundredths, x: i8, y: i8) {
   rotation = Plan.rotation(F64(angle) / 100.0)
   to = rotation.move(Point { x, y })
