@@ -28,6 +28,8 @@
   (0, 0) out of range.
 - The stated distance is a straight-line one, and is rounded up to four decimal places with a little
   to spare, so a single shear states 0.5001. Of factorings that tie, the one with fewest steps wins.
+- A slope that's within about 1e-9 of a whole number is taken for it if that states a smaller
+  distance, so the plan for a slight enough angle is to stay in place.
 - The stated distance covers the whole range of coordinates. For a very skewed matrix, noise in its
   floats can make that much larger than any error near the origin.
 - An inverse plan states its own distance, which for a skewed matrix may be larger than the plan's.

@@ -8,6 +8,10 @@ import ./steps { Fraction, Slope, Step, Wide, is_lone_turn, scale }
 // the range of a Point, the difference adds up to about 0.002 of a cell.
 const slope_noise = 1e-12
 
+// Larger differences may also cost less than rounding, so they're tried both ways. These add up to
+// half a cell, which is what one rounded shear costs, and to two, which is more than three cost.
+const slight_slopes = [0.5 / F64(1 << 31), 2.0 / F64(1 << 31)]
+
 const level = Slope { whole: 0, fraction: 0 }
 
 // Returns at least one factoring, if the matrix has no problem. Its steps are in the order that a
@@ -32,7 +36,7 @@ pub fn factorings(matrix: Matrix) -> List<List<Step>> {
       }
     }
 
-    for ending in shears_and_turn(rest) { found.push(start + ending) }
+    for ending in endings(rest) { found.push(start + ending) }
     (shear, straighter) = straightened(rest) else return found
     start.push(shear)
     rest = straighter
@@ -58,8 +62,23 @@ fn shortened(matrix: Matrix) -> (Slope, Matrix)? {
   if rest.xy.hypot(rest.yy) < xy.hypot(yy) { (try slope_of(times), rest) } else { none }
 }
 
-// Three shears, beginning with either rows or columns, and then each of the four turns.
-fn shears_and_turn(matrix: Matrix) -> List<List<Step>> {
+// The ways to make a matrix without straightening it any further.
+fn endings(matrix: Matrix) -> List<List<Step>> {
+  claim every quarters in 0..4 {
+    if matrix.is_turn(quarters) { has_lone_turn(result, quarters) }
+  }
+
+  var found = shears_and_turn(matrix, slope_noise)
+  for noise in slight_slopes {
+    for steps in shears_and_turn(matrix, noise) { found.push_unique(steps) }
+  }
+
+  found
+}
+
+// Three shears, beginning with either rows or columns, and then each of the four turns. A slope
+// that's within `noise` of a whole number is taken for it.
+fn shears_and_turn(matrix: Matrix, noise: F64) -> List<List<Step>> {
   claim every quarters in 0..4 {
     if matrix.is_turn(quarters) { has_lone_turn(result, quarters) }
   }
@@ -73,11 +92,11 @@ fn shears_and_turn(matrix: Matrix) -> List<List<Step>> {
     }
 
     turn: List<Step> = if quarters == 0 { [] } else { [:turn(quarters)] }
-    if three_slopes(rest) is some((first, middle, last)) {
+    if three_slopes(rest, noise) is some((first, middle, last)) {
       found.push(moving([:slide_rows(first), :slide_columns(middle), :slide_rows(last)]) + turn)
     }
 
-    if three_slopes(with_axes_swapped(rest)) is some((first, middle, last)) {
+    if three_slopes(with_axes_swapped(rest), noise) is some((first, middle, last)) {
       found.push(moving([:slide_columns(first), :slide_rows(middle), :slide_columns(last)]) + turn)
     }
 
@@ -94,11 +113,11 @@ fn shears_and_turn(matrix: Matrix) -> List<List<Step>> {
 //     yx = middle                yy = 1 + first * middle
 //
 // If middle is 0 and xx isn't 1 there's no answer, and what this returns loses on its error bound.
-fn three_slopes(matrix: Matrix) -> (Slope, Slope, Slope)? {
+fn three_slopes(matrix: Matrix, noise: F64) -> (Slope, Slope, Slope)? {
   claim if matrix.is_turn(0) { result == (level, level, level) }
 
-  middle = without_noise(matrix.yx)
-  last = if middle == 0.0 { 0.0 } else { without_noise((matrix.xx - 1.0) / middle) }
+  middle = without_noise(matrix.yx, noise)
+  last = if middle == 0.0 { 0.0 } else { without_noise((matrix.xx - 1.0) / middle, noise) }
 
   // Two equations give first, and the one with the larger divisor is the more accurate.
   first = if matrix.xx.abs() > middle.abs() {
@@ -107,19 +126,24 @@ fn three_slopes(matrix: Matrix) -> (Slope, Slope, Slope)? {
     (matrix.yy - 1.0) / middle
   }
 
-  (try slope_of(without_noise(first)), try slope_of(middle), try slope_of(last))
+  prove if matrix.is_turn(0) { first == 0.0 }
+  (try slope_of(without_noise(first, noise)), try slope_of(middle), try slope_of(last))
 }
 
 fn with_axes_swapped(matrix: Matrix) -> Matrix {
   Matrix { xx: matrix.yy, xy: matrix.yx, yx: matrix.xy, yy: matrix.xx }
 }
 
-fn without_noise(slope: F64) -> F64 {
-  if (slope - slope.round()).abs() < slope_noise { slope.round() } else { slope }
+fn without_noise(slope: F64, noise: F64) -> F64 {
+  claim if slope == 0.0 { result == 0.0 }
+
+  if (slope - slope.round()).abs() < noise { slope.round() } else { slope }
 }
 
 // Returns none if the slope is too steep to hold, or isn't a number.
 fn slope_of(slope: F64) -> Slope? {
+  claim if slope == 0.0 { result == level }
+
   whole = try slope.to_int()
   fraction = try ((slope - slope.trunc()) * F64(scale)).to_int()
   Slope { whole: try Wide.of(whole), fraction: try Fraction.of(fraction) }

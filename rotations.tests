@@ -266,20 +266,32 @@ test "no arrangement at any stage would give a map a smaller bound" (
 }
 
 // The exact plan for a whole matrix is also a factoring of any map near that one.
-test "a map that's nearly whole does at least as well as the whole one's steps" (seed: u32) {
-  var rng = random.new(seed), whole = Matrix { xx: each(1.0, -1.0), xy: 0.0, yx: 0.0, yy: 1.0 }
+fn check_nearly_whole(seed: Int, handedness: F64) {
+  var rng = random.new(seed), whole = Matrix { xx: handedness, xy: 0.0, yx: 0.0, yy: 1.0 }
   for _ in 0..rng.below(4) {
     whole = product(whole, Matrix { xx: F64(rng.below(7) - 3), xy: -1.0, yx: 1.0, yy: 0.0 })
   }
 
   nudges = List.filled_by(3, _ => (rng.float() - 0.5).ldexp(-28 - rng.below(16)))
-  (squeeze, xy, yx) = (nudges[0], nudges[1], nudges[2])
-  nudged = product(Matrix { xx: 1.0 + squeeze, xy, yx, yy: 1.0 - squeeze }, whole)
-
-  // Those steps would miss by the most at a corner of the range.
-  drift = max((squeeze + xy).hypot(yx - squeeze), (squeeze - xy).hypot(yx + squeeze)).ldexp(31)
-  expect Plan.of(nudged).max_error() < drift + 0.0002
+  nudge = Matrix { xx: 1.0 + nudges[0], xy: nudges[1], yx: nudges[2], yy: 1.0 - nudges[0] }
+  nudged = product(nudge, whole)
+  expect Plan.of(nudged).max_error() < drift(nudged, whole) + 0.0002
 }
+
+// How far a whole matrix's steps miss the ideal, for a cell that lands in a corner of the range.
+fn drift(ideal: Matrix, whole: Matrix) -> F64 {
+  Matrix { xx, xy, yx, yy } = whole
+  gaps = Matrix { xx: ideal.xx - xx, xy: ideal.xy - xy, yx: ideal.yx - yx, yy: ideal.yy - yy }
+  m = product(gaps, Matrix { xx: yy, xy: -xy, yx: -yx, yy: xx })
+  max((m.xx + m.xy).hypot(m.yx + m.yy), (m.xx - m.xy).hypot(m.yx - m.yy)).ldexp(31)
+}
+
+test "a map that's nearly whole does at least as well as the whole one's steps" (seed: u32) {
+  check_nearly_whole(seed, each(1.0, -1.0))
+}
+
+// The first one's own rounding adds to its drift, and the second drifts by a whole cell.
+test "so do two awkward ones" { check_nearly_whole(each(2251034119, 3723673624), 1.0) }
 
 test "a shape that's symmetric about the origin stays so" (angle: Hundredths, x: i8, y: i8) {
   rotation = Plan.rotation(F64(angle) / 100.0)
