@@ -64,6 +64,11 @@ test "the chosen factoring has the smallest stated error" {
   expect errors.min() != errors.max()
 }
 
+// After whole shears it's (1.9, -2, 0.5, 0), which takes only two shears that round.
+test "a map's best column may not be one of its shortest" {
+  expect plan_of(3.7, 1.8, 1.5, 1.0).max_error() == 1.1181
+}
+
 test "of factorings that tie, the one with the fewest steps wins" {
   expect "{Plan.rotation(180.0)}" == "turn 180 degrees"
   expect "{plan_of(-1.0, 0.0, 0.0, 1.0)}" == "mirror x"
