@@ -215,14 +215,20 @@ test "a rotation states the least bound that any quarter turn leaves the textboo
 // The same for the three shears that make any matrix, beginning with rows.
 fn three_shear_bound(m: Matrix) -> F64 {
   if m.yx == 0.0 { return F64.infinity() }
+  last = (m.xx - 1.0) / m.yx
   var longest = 0.0
-  for a in [-1.0, 1.0] {
-    for b in [-1.0, 1.0] {
-      longest = max(longest, (m.xx + a * (m.xx - 1.0) / m.yx + b).hypot(m.yx + a) / 2.0)
+  for a in roundings(m.yx) {
+    for b in roundings(last) {
+      longest = max(longest, (m.xx + a * last + b).hypot(m.yx + a) / 2.0)
     }
   }
 
   longest
+}
+
+// The extremes of a shear's rounding, in half cells.
+fn roundings(slope: F64) -> [F64; 2] {
+  if slope == slope.round() { [0.0, 0.0] } else { [-1.0, 1.0] }
 }
 
 fn least_of_eight_arrangements(matrix: Matrix) -> F64 {
@@ -263,6 +269,64 @@ test "no arrangement at any stage would give a map a smaller bound" (
 
   mirror = Matrix { xx: if is_mirrored { -1.0 } else { 1.0 }, xy: 0.0, yx: 0.0, yy: 1.0 }
   expect Plan.of(product(matrix, mirror)).max_error() < least_at_any_stage(matrix) + 0.0002
+}
+
+// Whole shears can make a column out of any whole mix of the two that has no common factor. Its
+// bound is at least half its length, so this tries every mix that's short enough to beat the plan.
+fn check_every_column(m: Matrix) {
+  stated = Plan.of(m).max_error()
+  length = m.xx.hypot(m.yx)
+  overlap = (m.xx * m.xy + m.yx * m.yy) / (length * length)
+  reach = ceiling(2.0 * stated / length) + 1
+  for seconds in 0..=ceiling(2.0 * stated * length) {
+    nearest = ceiling(-overlap * F64(seconds))
+    for firsts in nearest - reach..=nearest + reach {
+      if firsts.gcd(seconds) != 1 { continue }
+
+      // Some of the eight arrangements look at each column, so both get the mix.
+      mix = Matrix { xx: F64(firsts), xy: F64(firsts), yx: F64(seconds), yy: F64(seconds) }
+      expect stated < least_of_eight_arrangements(product(m, mix)) + 0.0002
+    }
+  }
+}
+
+fn ceiling(x: F64) -> Int { x.ceil().to_int() else panic("it's small") }
+
+test "no whole shears would give a map that stretches up to 50 times a smaller bound" (seed: u32) {
+  var rng = random.new(seed)
+  xx = F64(50).pow(rng.float())
+  squeeze = Matrix { xx, xy: 0.0, yx: 0.0, yy: each(1.0, -1.0) / xx }
+  before = Matrix.rotation(each(0.0, rng.float() * 360.0))
+  check_every_column(product(Matrix.rotation(rng.float() * 360.0), product(squeeze, before)))
+}
+
+// Simple fractions often have a column whose slopes come out whole, and so don't round.
+type Fourths = Int where -12 <= it <= 12
+
+fn sheared(slopes: [Fourths]) -> Matrix {
+  var matrix = Matrix.rotation(0.0)
+  for slope in slopes {
+    matrix = product(matrix, Matrix { xx: F64(slope) / 4.0, xy: -1.0, yx: 1.0, yy: 0.0 })
+  }
+
+  matrix
+}
+
+test "nor would they for a map of simple fractions" (slopes: [Fourths; 3]) {
+  check_every_column(sheared(slopes))
+}
+
+// This needs no model. A whole shear only changes which cell is which, and has no error.
+test "shearing the cells by hand first never gets a better plan" (slopes: [Fourths; 3]) {
+  matrix = sheared(slopes)
+  stated = Plan.of(matrix).max_error()
+  for times in -2..=2 {
+    by_rows = Matrix { xx: 1.0, xy: F64(times), yx: 0.0, yy: 1.0 }
+    by_columns = Matrix { xx: 1.0, xy: 0.0, yx: F64(times), yy: 1.0 }
+    for shear in [by_rows, by_columns] {
+      expect stated < Plan.of(product(matrix, shear)).max_error() + 0.0002
+    }
+  }
 }
 
 // The exact plan for a whole matrix is also a factoring of any map near that one.
