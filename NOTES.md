@@ -1,11 +1,14 @@
 # Notes
 
 ## Open questions about the spec
-- **Which factorings compete for "the smallest error bound"?** There are infinitely many. We try
-  three rounded shears and a quarter turn in each of their eight arrangements, and also after each
-  stage of straightening a skewed matrix with whole shears. Longer chains of rounded shears aren't
-  tried. Nor are other ways to straighten it: we slide rows whenever that helps, and beginning with
-  columns can pass through a stage with a slightly smaller bound (1.3603 for 1.3643, in one case).
+- **Which factorings compete for "the smallest error bound"?** There are infinitely many. We look
+  among those that are whole shears, then up to three shears that may round, and then a quarter turn.
+  Two kinds can still do better, and would make planning slower and its code longer. Are they wanted?
+  - Whole shears between or after the rounded ones aren't searched for. In a model, they did better
+    for a quarter of the maps that stretch up to 3 times, by as much as 17%. For example, the matrix
+    (0.5, 0.05, -0.1, 1.99) states 1.5444, and could state 1.2904.
+  - If a map stretches more than 50 times, the search for whole shears is cut short. The worst miss
+    that we found was 0.4% (150.06 for 150.67).
 - **How wide is a coordinate?** We chose 32 bits. An angle or a matrix in 64-bit floats can't place
   a 64-bit coordinate to within a cell, so a wider range would leave no useful distance to state.
 - **Is a reflection an area-preserving map?** We say yes. Turns and shears can't make one, so its
@@ -33,7 +36,7 @@
 - The stated distance covers the whole range of coordinates. For a very skewed matrix, noise in its
   floats can make that much larger than any error near the origin.
 - An inverse plan states its own distance, which for a skewed matrix may be larger than the plan's.
-  It's measured from the inverse plan's own matrix.
+  It's measured from the inverse plan's own matrix, and plays no part in choosing the factoring.
 - A shear rounds halves away from zero, so a shape that's symmetric about (0, 0) stays so.
 - A moved grid's frame drops any empty border, so a round trip restores the cells but not such a
   border. A grid with no cells moves to a frame of 0 by 0 at (0, 0).

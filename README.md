@@ -98,8 +98,9 @@ would panic if it fell short. That it never does is only tested.
   margin for their last bits.
 - Which other matrices are accepted, `determinant` and `normalized`, and that planning always ends
   without a panic.
-- That the factorings in NOTES.md are all tried, and that their bounds aren't loose. For that, the
-  stated distance is compared with a separate model's least bound, for rotations and other maps.
+- That the best of the factorings in NOTES.md is among those tried, and that its bound isn't loose.
+  For that, the stated distance is compared with a model that tries all the whole shears that could
+  win, for maps that stretch up to 50 times.
 - How small the stated distance is: under 1.12 for rotations, and 0 for whole matrices other than
   quarter turns.
 - That a cell is only refused if its ideal position is out of range, or within `max_error` of that.

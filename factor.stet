@@ -8,9 +8,12 @@ import ./steps { Fraction, Slope, Step, Wide, is_lone_turn, scale }
 // the range of a Point, the difference adds up to about 0.002 of a cell.
 const slope_noise = 1e-12
 
-// Larger differences may also cost less than rounding, so they're tried both ways. These add up to
-// half a cell, which is what one rounded shear costs, and to two, which is more than three cost.
-const slight_slopes = [0.5 / F64(1 << 31), 2.0 / F64(1 << 31)]
+// A difference this large adds up to half a cell, which is what it costs to round one shear.
+const break_even = 0.5 / F64(1 << 31)
+
+// The most times that a detour takes one column from the other. That's as far as it could need to
+// go if the matrix stretches nothing by more than 50 times. Beyond that there are too many to try.
+const max_detour = 1024
 
 const level = Slope { whole: 0, fraction: 0 }
 
@@ -37,10 +40,16 @@ pub fn factorings(matrix: Matrix) -> List<List<Step>> {
     }
 
     for ending in endings(rest) { found.push(start + ending) }
-    (shear, straighter) = straightened(rest) else return found
+    (shear, straighter) = straightened(rest) else break
     start.push(shear)
     rest = straighter
   }
+
+  if detour(rest) is some((shear, aside)) {
+    for ending in endings(aside) { found.push(followed_by(start, shear) + ending) }
+  }
+
+  found
 }
 
 // Splits off a whole shear that leaves the matrix's columns shorter, or returns none if there isn't
@@ -58,8 +67,80 @@ fn straightened(matrix: Matrix) -> (Step, Matrix)? {
 fn shortened(matrix: Matrix) -> (Slope, Matrix)? {
   Matrix { xx, xy, yx, yy } = matrix
   times = ((xx * xy + yx * yy) / (xx * xx + yx * yx)).round()
-  rest = Matrix { xx, xy: xx.mul_add(-times, xy), yx, yy: yx.mul_add(-times, yy) }
+  rest = after_rows(matrix, times)
   if rest.xy.hypot(rest.yy) < xy.hypot(yy) { (try slope_of(times), rest) } else { none }
+}
+
+// What's left of a matrix once rows have slid by this slope.
+fn after_rows(matrix: Matrix, slope: F64) -> Matrix {
+  Matrix { xx, xy, yx, yy } = matrix
+  Matrix { xx, xy: xx.mul_add(-slope, xy), yx, yy: yx.mul_add(-slope, yy) }
+}
+
+// The shortest columns aren't always the best, since a longer one may have gentler slopes, or whole
+// ones. Given a straightened matrix, this splits off the whole shear that leads to a better column,
+// or returns none if there isn't one.
+fn detour(matrix: Matrix) -> (Step, Matrix)? {
+  if matrix.xx.hypot(matrix.yx) <= matrix.xy.hypot(matrix.yy) {
+    (slope, rest) = try least_spread(matrix)
+    (:slide_rows(slope), rest)
+  } else {
+    (slope, rest) = try least_spread(with_axes_swapped(matrix))
+    (:slide_columns(slope), with_axes_swapped(rest))
+  }
+}
+
+// Takes from the second column the multiple of the first that leaves it with the least spread.
+fn least_spread(matrix: Matrix) -> (Slope, Matrix)? {
+  var best: (Slope, Matrix)? = none, least = spread(matrix.xy, matrix.yy)
+  for direction in [1, -1] {
+    for count in 1..=max_detour {
+      slope = Slope { whole: direction * count, fraction: 0 }
+      rest = after_rows(matrix, slope.float())
+
+      // A column's spread is at least half its length, and they only get longer from here.
+      if rest.xy.hypot(rest.yy) >= 2.0 * least { break }
+      estimate = spread(rest.xy, rest.yy)
+      if estimate < least { (best, least) = ((slope, rest), estimate) }
+    }
+  }
+
+  best
+}
+
+// Estimates how far three shears' rounding can push a cell, after the best turn, if the first of
+// them slides along this column. They push it along (xx, yx), (last, 1) and (1, 0).
+fn spread(x: F64, y: F64) -> F64 {
+  var least = F64.infinity()
+  for (xx, yx) in [(x, y), (-y, x), (-x, -y), (y, -x)] {
+    if yx.abs() < break_even { continue }  // Three shears can't make that.
+    last = (xx - 1.0) / yx
+    var longest = 0.0
+    for side in [rounds(yx), -rounds(yx)] {
+      longest = max(longest, ((xx + side * last).abs() + rounds(last)).hypot(yx + side))
+    }
+
+    least = min(least, longest / 2.0)
+  }
+
+  least
+}
+
+// 1 if a shear by this slope has to round, and otherwise 0.
+fn rounds(slope: F64) -> F64 {
+  if (slope - slope.round()).abs() < break_even { 0.0 } else { 1.0 }
+}
+
+// Adds a whole shear to some others. If it slides the same way as the last, they become one step.
+fn followed_by(steps: [Step], shear: Step) -> List<Step> {
+  merged: Step = match (steps.last(), shear) {
+    (some(:slide_rows(a)), :slide_rows(b)) => :slide_rows(Slope { ..a, whole: a.whole + b.whole })
+    (some(:slide_columns(a)), :slide_columns(b)) =>
+      :slide_columns(Slope { ..a, whole: a.whole + b.whole })
+    else => return steps + [shear]
+  }
+
+  steps[..steps.size - 1] + moving([merged])
 }
 
 // The ways to make a matrix without straightening it any further.
@@ -68,8 +149,10 @@ fn endings(matrix: Matrix) -> List<List<Step>> {
     if matrix.is_turn(quarters) { has_lone_turn(result, quarters) }
   }
 
+  // More than noise may be worth dropping from a slope, up to what it costs to round all three.
+  // A skewed matrix magnifies what's dropped, though, so each choice competes.
   var found = shears_and_turn(matrix, slope_noise)
-  for noise in slight_slopes {
+  for noise in [break_even, 4.0 * break_even] {
     for steps in shears_and_turn(matrix, noise) { found.push_unique(steps) }
   }
 

@@ -51,6 +51,10 @@ test "an angle that's too slight to move any cell is planned as staying in place
   expect plan.max_error() == 0.0054 and "{plan}" == "stay in place"
 }
 
+test "of two slight slopes, one may be worth rounding and the other not" {
+  expect plan_of(1.0, 6e-10, 1e-11, 1.0).max_error() == 0.5005
+}
+
 test "the chosen factoring has the smallest stated error" {
   matrix = each(
     Matrix.rotation(50.0),
@@ -67,6 +71,18 @@ test "the chosen factoring has the smallest stated error" {
 // After whole shears it's (1.9, -2, 0.5, 0), which takes only two shears that round.
 test "a map's best column may not be one of its shortest" {
   expect plan_of(3.7, 1.8, 1.5, 1.0).max_error() == 1.1181
+}
+
+// The first column plus twice the second is (1, 2), along which only one shear has to round.
+test "a map's best column may be reached by its first slope being whole" {
+  expect plan_of(0.95, 0.025, -0.1, 1.05).max_error() == 1.1181
+}
+
+// Straightening these takes a shear by 5, and the way to the best column takes one more.
+test "two whole shears that slide the same way are one step" {
+  (short, long, skew) = (2.0 / 3.0, 1.5, 10.0 / 3.0)
+  expect "{plan_of(short, skew, 0.0, long)}".starts_with("slide rows by 6.0000, slide columns")
+  expect "{plan_of(long, 0.0, skew, short)}".starts_with("slide columns by 6.0000, slide rows")
 }
 
 test "of factorings that tie, the one with the fewest steps wins" {

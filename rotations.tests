@@ -273,7 +273,7 @@ test "no arrangement at any stage would give a map a smaller bound" (
 
 // Whole shears can make a column out of any whole mix of the two that has no common factor. Its
 // bound is at least half its length, so this tries every mix that's short enough to beat the plan.
-fn check_every_column(m: Matrix) {
+fn check_every_column(m: Matrix, slack: F64) {
   stated = Plan.of(m).max_error()
   length = m.xx.hypot(m.yx)
   overlap = (m.xx * m.xy + m.yx * m.yy) / (length * length)
@@ -285,7 +285,7 @@ fn check_every_column(m: Matrix) {
 
       // Some of the eight arrangements look at each column, so both get the mix.
       mix = Matrix { xx: F64(firsts), xy: F64(firsts), yx: F64(seconds), yy: F64(seconds) }
-      expect stated < least_of_eight_arrangements(product(m, mix)) + 0.0002
+      expect stated < least_of_eight_arrangements(product(m, mix)) + slack + 0.0002
     }
   }
 }
@@ -297,7 +297,11 @@ test "no whole shears would give a map that stretches up to 50 times a smaller b
   xx = F64(50).pow(rng.float())
   squeeze = Matrix { xx, xy: 0.0, yx: 0.0, yy: each(1.0, -1.0) / xx }
   before = Matrix.rotation(each(0.0, rng.float() * 360.0))
-  check_every_column(product(Matrix.rotation(rng.float() * 360.0), product(squeeze, before)))
+  m = product(Matrix.rotation(rng.float() * 360.0), product(squeeze, before))
+
+  // The last bits of a skewed matrix change its area, which no steps can follow across the range.
+  noise = F64.epsilon() * ((m.xx * m.yy).abs() + (m.xy * m.yx).abs())
+  check_every_column(m, slack: noise.ldexp(32))
 }
 
 // Simple fractions often have a column whose slopes come out whole, and so don't round.
@@ -313,7 +317,7 @@ fn sheared(slopes: [Fourths]) -> Matrix {
 }
 
 test "nor would they for a map of simple fractions" (slopes: [Fourths; 3]) {
-  check_every_column(sheared(slopes))
+  check_every_column(sheared(slopes), slack: 0.0)
 }
 
 // This needs no model. A whole shear only changes which cell is which, and has no error.
