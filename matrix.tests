@@ -102,6 +102,11 @@ test "a matrix with rounded entries is accepted once it's normalized" {
   expect of(1.0, 2.0, 2.0, 4.0).normalized().problem() == :not_finite
 }
 
+test "a matrix can be normalized though its determinant is too large or small for a float" {
+  size = each(1e200, 1e-160, 1e-200)
+  expect of(size, 0.0, 0.0, size).normalized() == of(1.0, 0.0, 0.0, 1.0)
+}
+
 expect of(1.0, 2.0, 1.0, 1.0).inverse() == of(-1.0, 2.0, 1.0, -1.0)
 expect of(2.0, 7.0, 3.0, 11.0).inverse() == of(11.0, -7.0, -3.0, 2.0)
 
