@@ -107,6 +107,27 @@ test "a matrix can be normalized though its determinant is too large or small fo
   expect of(size, 0.0, 0.0, size).normalized() == of(1.0, 0.0, 0.0, 1.0)
 }
 
+// Any i8 can be scaled by these powers of 2 without losing a bit.
+type Exponent = Int where -1074 <= it <= 1016
+
+test "a matrix is normalized to the same one at any scale" (entries: [i8; 4], exponent: Exponent) {
+  if Int(entries[0]) * entries[3] == Int(entries[1]) * entries[2] { return }
+  expect scaled(entries, exponent).normalized() == scaled(entries, 0).normalized()
+  expect scaled(entries, exponent).normalized().problem() is none
+}
+
+fn scaled(entries: [i8; 4], exponent: Exponent) -> Matrix {
+  floats = entries.map(entry => F64(entry).ldexp(exponent))
+  of(floats[0], floats[1], floats[2], floats[3])
+}
+
+test "a matrix that preserves area is left alone, however far apart its entries are" {
+  size = F64(1).ldexp(each(-1023, -600, 1, 600, 1023))
+  matrix =
+    each(of(size, 0.0, 0.0, 1.0 / size), of(0.0, size, 1.0 / size, 0.0), of(1.0, size, 0.0, 1.0))
+  expect matrix.normalized() == matrix
+}
+
 expect of(1.0, 2.0, 1.0, 1.0).inverse() == of(-1.0, 2.0, 1.0, -1.0)
 expect of(2.0, 7.0, 3.0, 11.0).inverse() == of(11.0, -7.0, -3.0, 2.0)
 
