@@ -59,7 +59,8 @@ pub fn Matrix.rotation(degrees: F64) -> Matrix {
   Matrix { xx: cos, xy: -sin, yx: sin, yy: cos }
 }
 
-// The factor by which it scales areas, which is negative for a reflection.
+// The factor by which it scales areas, which is negative for a reflection. It isn't finite if the
+// product of two opposite entries overflows.
 pub fn Matrix.determinant(self) -> F64 {
   // The products may nearly cancel, so this puts back what rounding took from the second.
   cross = @xy * @yx
@@ -69,8 +70,16 @@ pub fn Matrix.determinant(self) -> F64 {
 // Scales the matrix evenly so that it preserves area, as one with rounded entries such as 0.866
 // doesn't quite. If the determinant is 0, the result isn't finite.
 pub fn Matrix.normalized(self) -> Matrix {
-  size = @determinant().abs().sqrt()
-  Matrix { xx: @xx / size, xy: @xy / size, yx: @yx / size, yy: @yy / size }
+  // A power of 2 first brings the determinant's larger product near 1, where a float can hold it.
+  larger = max(@xx.abs().sqrt() * @yy.abs().sqrt(), @xy.abs().sqrt() * @yx.abs().sqrt())
+  (_, exponent) = larger.frexp()
+  moderate = @mapped(entry => entry.ldexp(-exponent))
+  size = moderate.determinant().abs().sqrt()
+  moderate.mapped(entry => entry / size)
+}
+
+fn Matrix.mapped(self, change: fn(F64) -> F64) -> Matrix {
+  Matrix { xx: change(@xx), xy: change(@xy), yx: change(@yx), yy: change(@yy) }
 }
 
 internal fn Matrix.problem(self) -> BadMap? {
