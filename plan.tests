@@ -42,7 +42,7 @@ test "nor does one at any distance from a quarter turn" {
 }
 
 test "an angle that only just misses a quarter turn isn't called exact" {
-  expect Plan.rotation(each(1e-30, 90.00000000000001)).max_error() > 0.0
+  expect Plan.rotation(each(5e-324, 1e-30, 90.00000000000001)).max_error() > 0.0
 }
 
 // This angle shifts the farthest cell by 0.0053, so rounded shears can only do worse.
