@@ -45,6 +45,15 @@ test "an angle that only just misses a quarter turn isn't called exact" {
   expect Plan.rotation(each(5e-324, 1e-30, 90.00000000000001)).max_error() > 0.0
 }
 
+// The bits of the angle are cut short, so that the slightest floats come up as often as any.
+type Dropped = Int where 0 <= it <= 63
+
+test "a rotation states no error only for a multiple of 90 degrees" (bits: u64, dropped: Dropped) {
+  degrees = F64.from_bits(bits >> dropped) * each(1.0, -1.0)
+  if not degrees.is_finite() { return }
+  expect (Plan.rotation(degrees).max_error() == 0.0) == (degrees.abs().floor_mod(90.0) == 0.0)
+}
+
 // This angle shifts the farthest cell by 0.0053, so rounded shears can only do worse.
 test "an angle that's too slight to move any cell is planned as staying in place" {
   plan = Plan.rotation(1e-10)
