@@ -36,7 +36,7 @@ pub fn Matrix.rotation(degrees: F64) -> Matrix {
   // These two reductions lose nothing. Taking a negative angle modulo 360 would round it.
   angle = degrees.abs().floor_mod(360.0)
   quarters = (angle / 90.0).round()
-  rest = (angle - quarters * 90.0).to_radians()
+  rest = radians(angle - quarters * 90.0)
 
   prove every n in 0..4 {
     if angle == F64(90 * n) { quarters == F64(n) and rest == 0.0 }
@@ -57,6 +57,12 @@ pub fn Matrix.rotation(degrees: F64) -> Matrix {
 
   if degrees < 0.0 { sin = -sin }
   Matrix { xx: cos, xy: -sin, yx: sin, yy: cos }
+}
+
+// The slightest angles would underflow to 0, and so pass for exact. They get the least float.
+fn radians(degrees: F64) -> F64 {
+  rounded = degrees.to_radians()
+  if rounded == 0.0 and degrees != 0.0 { rounded.nextafter(degrees) } else { rounded }
 }
 
 // The factor by which it scales areas, which is negative for a reflection. It isn't finite if the
