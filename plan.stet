@@ -26,7 +26,9 @@ Overflow is Shown {
 // Plans a rotation about (0, 0). A positive angle turns the x axis toward the y axis, which is
 // clockwise on a screen where y grows downward.
 pub fn Plan.rotation(degrees: F64) -> Plan fails BadMap {
+  claim fails == (Matrix.rotation(degrees).problem() is not none)
   claim if succeeds { identical(result.matrix, Matrix.rotation(degrees)) }
+  claim if succeeds { result.is_best() }
   claim every quarters in 0..4 {
     if is_turn_by(degrees, quarters) { succeeds and result.is_turn(quarters) }
   }
@@ -38,15 +40,9 @@ pub fn Plan.rotation(degrees: F64) -> Plan fails BadMap {
 pub fn Plan.of(matrix: Matrix) -> Plan fails BadMap {
   claim fails == (matrix.problem() is not none)
   claim if succeeds { identical(result.matrix, matrix) }
+  claim if succeeds { result.is_best() }
   claim every quarters in 0..4 {
     if matrix.is_turn(quarters) { succeeds and result.is_turn(quarters) }
-  }
-
-  // No factoring states a smaller distance, or the same one in fewer steps.
-  claim if succeeds { factorings(matrix).has(result.steps) }
-  claim if succeeds { identical(result, measured(matrix, result.steps)) }
-  claim if succeeds {
-    every steps in factorings(matrix) { not measured(matrix, steps).beats(result) }
   }
 
   if matrix.problem() is some(problem) { fail problem }
@@ -202,6 +198,14 @@ pub spec fn Plan.undoes(self, other: Plan) -> Bool { are_inverses(other.steps, @
 // Whether the plan is just a turn by 0, 1, 2 or 3 quarters, and states no error.
 pub spec fn Plan.is_turn(self, quarters: Int) -> Bool {
   @matrix.is_turn(quarters) and is_lone_turn(@steps, quarters) and @distance == 0.0
+}
+
+// Whether it's one of its matrix's factorings, and none states a smaller distance, or the same one
+// in fewer steps.
+spec fn Plan.is_best(self) -> Bool {
+  factorings(@matrix).has(@steps)
+    and identical(self, measured(@matrix, @steps))
+    and every steps in factorings(@matrix) { not measured(@matrix, steps).beats(self) }
 }
 
 spec fn Plan.beats(self, other: Plan) -> Bool {
