@@ -9,6 +9,9 @@
     (0.5, 0.05, -0.1, 1.99) states 1.5444, and could state 1.2904.
   - If a map stretches more than 50 times, the search for whole shears is cut short. The worst miss
     that we found was 0.4% (150.06 for 150.67).
+- **Should a refused move give back values that can't be copied?** `move_cells` and `moved_by` take
+  their cells, so a failure drops those of a `unique` type. A caller keeps any other values by using
+  them again. The alternative is calls that edit in place, and change nothing when they fail.
 - **How wide is a coordinate?** We chose 32 bits. An angle or a matrix in 64-bit floats can't place
   a 64-bit coordinate to within a cell, so a wider range would leave no useful distance to state.
 - **Is a reflection an area-preserving map?** We say yes. Turns and shears can't make one, so its
@@ -27,8 +30,8 @@
 ## Other rules that a user would notice
 - A matrix's determinant may differ from 1 or -1 only by the noise of floats: 1e-12 of the size of
   its two products, and never more than 0.01.
-- A matrix with an entry beyond the range of an `i32` is refused, since it would take a neighbor of
-  (0, 0) out of range.
+- A matrix with an entry beyond 2^31 - 1 on either side of 0 is refused, since it would take a
+  neighbor of (0, 0) out of range.
 - The stated distance is a straight-line one, and is rounded up to four decimal places with a little
   to spare, so a single shear states 0.5001. Of factorings that tie, the one with fewest steps wins.
 - A slope that's within about 1e-9 of a whole number is taken for it if that states a smaller

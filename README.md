@@ -49,6 +49,9 @@ Coordinates are `i32`s, and a move that would overflow one fails with `Overflow`
 matrix fails with `BadMap`, and a bad grid with `BadGrid`. `moved_by` fails with `TooLarge` if the new
 frame would have more than 2^30 places, which its `max_area` parameter changes.
 
+A move that fails drops the values that it was given, which matters if they can't be copied. To be
+sure of keeping those, try the move first on their places alone, or on a grid of stand-ins.
+
 ## Demo and speed
     stet build demo/main.stet -o tmp/demo && tmp/demo 20
     stet build bench/main.stet -o tmp/bench && tmp/bench 4096

@@ -181,6 +181,14 @@ test "values that can't be copied are moved" {
   expect moved.get(Point { x: 0, y: 2 })?.number == 7
 }
 
+test "their places can be tried first, so that a refusal doesn't drop them" {
+  edge = Point { x: i32.min_value(), y: 0 }
+  var cells = Map<Point, Ticket>()
+  cells[edge] = Ticket { number: 7 }
+  expect Plan.rotation(180.0).move_points(Set.of(cells.keys())) fails Overflow { .. }
+  expect cells.get(edge)?.number == 7
+}
+
 test "one cell that would overflow refuses them all, and is named" {
   points = [Point { x: 1, y: 1 }, Point { x: i32.max_value(), y: 2_000_000_000 }]
   rotation = Plan.rotation(45.0)
