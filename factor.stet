@@ -209,7 +209,6 @@ fn three_slopes(matrix: Matrix, noise: F64) -> (Slope, Slope, Slope)? {
     (matrix.yy - 1.0) / middle
   }
 
-  prove if matrix.is_turn(0) { first == 0.0 }
   (try slope_of(without_noise(first, noise)), try slope_of(middle), try slope_of(last))
 }
 

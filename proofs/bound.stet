@@ -155,7 +155,7 @@ proof fn ends_are_farthest(x: Int, y: Int, dx: Int, dy: Int, back: Int, forth: I
 
   outward = x * dx + y * dy
   t = if outward >= 0 { forth } else { back }
-  prove t * outward >= 0
+  prove t * outward >= 0  // That end lies outward, so the middle term below is at least 0.
   prove squared_length(t * dx, t * dy) >= 0  // This is the last of the terms below.
 
   // So going to that end only adds terms that aren't negative.

@@ -21,6 +21,8 @@ internal proof fn bound_carries_over(
   y = ideal.y.per_x.value() * from.x + ideal.y.per_y.value() * from.y - unit * to.y
   exact_x = gap(matrix.xx, matrix.xy, from, to.x)
   exact_y = gap(matrix.yx, matrix.yy, from, to.y)
+
+  // These are the same two gaps, in different units.
   prove exact_x * unit == x * one()
   prove exact_y * unit == y * one()
   rescaled(x, y, unit, exact_x, exact_y, one(), squared, exact_value(distance))
