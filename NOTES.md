@@ -12,6 +12,9 @@
 - **Should a refused move give back values that can't be copied?** `move_cells` and `moved_by` take
   their cells, so a failure drops those of a `unique` type. A caller keeps any other values by using
   them again. The alternative is calls that edit in place, and change nothing when they fail.
+- **What is an inverse plan's ideal position?** We measure from its own matrix, which is the true
+  inverse only if the determinant is exactly 1 or -1. If that's off by 1e-12, a cell at the edge of
+  the range can miss the true inverse by more than is stated (0.0039 for 0.0029, in one case).
 - **How wide is a coordinate?** We chose 32 bits. An angle or a matrix in 64-bit floats can't place
   a 64-bit coordinate to within a cell, so a wider range would leave no useful distance to state.
 - **Is a reflection an area-preserving map?** We say yes. Turns and shears can't make one, so its
