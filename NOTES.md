@@ -1,36 +1,42 @@
 # Notes
 
 ## Open questions about the spec
-- **Which factorings compete for "the smallest error bound"?** There are infinitely many. We look
-  among those that are whole shears, then up to three shears that may round, and then a quarter turn.
-  Two kinds can still do better, and would make planning slower and its code longer. Are they wanted?
-  - Whole shears between or after the rounded ones aren't searched for. In a model, they did better
-    for a quarter of the maps that stretch up to 3 times, by as much as 17%. For example, the matrix
-    (0.5, 0.05, -0.1, 1.99) states 1.5444, and could state 1.2904.
-  - If a map stretches more than 50 times, the search for whole shears is cut short. The worst miss
-    that we found was 0.4% (150.06 for 150.67).
-- **Should a refused move give back values that can't be copied?** `move_cells` and `moved_by` take
-  their cells, so a failure drops those of a `unique` type. A caller keeps any other values by using
-  them again. The alternative is calls that edit in place, and change nothing when they fail.
-- **What is an inverse plan's ideal position?** We measure from its own matrix, which is the true
-  inverse only if the determinant is exactly 1 or -1. If that's off by 1e-12, a cell at the edge of
-  the range can miss the true inverse by more than is stated (0.0039 for 0.0029, in one case).
-- **How wide is a coordinate?** We chose 32 bits. An angle or a matrix in 64-bit floats can't place
-  a 64-bit coordinate to within a cell, so a wider range would leave no useful distance to state.
-- **Is a reflection an area-preserving map?** We say yes. Turns and shears can't make one, so its
-  plan begins with an exact mirror step.
+- **May `BadMap` gain cases?** A bad pivot or target has to be a bad map with its own reason, and
+  existing programs have to work unchanged. We added `bad_pivot` and `bad_target`. So a program that
+  matches on all of `BadMap`'s cases, with no `else`, needs an arm for them before it compiles again.
 
 ## Rules that must always hold
 1. No two of my cells ever land on the same place, and none is lost or made up.
-2. The inverse plan puts every cell back exactly where it was.
-3. A quarter turn has no error, and its plan says so.
-4. Every cell lands within the plan's stated distance of its ideal position.
+2. The inverse plan, which has the pivot and target swapped, puts every cell back exactly.
+3. A quarter turn, or any other matrix of whole numbers, never tears my picture. Every cell goes to
+   the place nearest its ideal position, and a half goes to the greater coordinate. The plan states
+   how far they all miss, which is 0 exactly when the ideal positions are whole. For an inverse
+   plan, rule 2 comes first.
+4. Every cell lands within the plan's stated distance of its ideal position, which is
+   target + matrix × (cell − pivot), by the exact values of those floats.
 5. A cell whose coordinates would overflow is refused, and never wraps around.
-6. Of the factorings that are tried, I get the one with the smallest stated distance.
+6. Of the factorings that are tried, I get the one with the smallest stated distance. Only the
+   fractions of the pivot and target play a part in that choice.
 7. A grid gives back the values that I put in, each in its place.
 8. A moved grid gets the smallest frame, and is too large only if that frame is.
+9. My sprite comes out the same wherever it sits. Moving its cells and the pivot by the same whole
+   amount changes no destination. Moving the target by a whole amount moves every destination by
+   just that, unless it would overflow.
+10. If a rotation's pivot and target are both centers, or both corners, cells that are opposite each
+    other about the pivot land opposite each other about the target.
 
 ## Other rules that a user would notice
+- Coordinates have 32 bits. An angle or a matrix in 64-bit floats can't place a wider one to within
+  a cell. A cell's distance from the pivot may need more bits, and it isn't refused for that.
+- A pivot's or a target's coordinates have to be finite, and from -2147483648 to 2147483647. If
+  several things are wrong, the angle or matrix is reported first, then the pivot, then the target.
+- A reflection counts as preserving area. Turns and shears can't make one, so its plan has an exact
+  mirror step before them.
+- The factorings that are tried are whole shears, then up to three shears that may round, and then a
+  quarter turn. Whole shears between or after the rounded ones aren't searched for, though they can
+  do up to 17% better: (0.5, 0.05, -0.1, 1.99) states 1.5444, and could state 1.2904. If a map
+  stretches more than 50 times, the search is cut short, which has cost up to 0.4%.
+- A refused move drops the values that it was given, so those that can't be copied are lost.
 - A matrix's determinant may differ from 1 or -1 only by the noise of floats: 1e-12 of the size of
   its two products, and never more than 0.01.
 - A matrix with an entry beyond 2^31 - 1 on either side of 0 is refused, since it would take a
@@ -40,9 +46,16 @@
 - A slope that's within about 1e-9 of a whole number is taken for it if that states a smaller
   distance, so the plan for a slight enough angle is to stay in place.
 - The stated distance covers the whole range of coordinates. For a very skewed matrix, noise in its
-  floats can make that much larger than any error near the origin.
+  floats can make that much larger than any error near the pivot. That part of it can double as the
+  target nears the edge of the range, so a rotation is only sure to state under 1.12 if its pivot's
+  and target's coordinates are within a million of 0.
 - An inverse plan states its own distance, which for a skewed matrix may be larger than the plan's.
-  It's measured from the inverse plan's own matrix, and plays no part in choosing the factoring.
-- A shear rounds halves away from zero, so a shape that's symmetric about (0, 0) stays so.
+  It plays no part in choosing the factoring, and is measured from the inverse plan's own matrix.
+  That's the true inverse only if the determinant is exactly 1 or -1, so a far cell can miss the
+  true inverse by more than is stated (0.0039 for 0.0029, with a determinant that's off by 1e-12).
+- To restore every cell, the inverse of a whole matrix may take a half to the lesser coordinate. If
+  the matrix skews, its inverse may not take a cell to the nearest place at all.
+- If the pivot and target are centers, a shear rounds halves away from zero, so under any matrix a
+  shape that's symmetric about the pivot comes out symmetric about the target.
 - A moved grid's frame drops any empty border, so a round trip restores the cells but not such a
   border. A grid with no cells moves to a frame of 0 by 0 at (0, 0).
