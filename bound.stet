@@ -8,7 +8,7 @@
 part proofs/bound
 
 import big { Integer }
-import ./steps { Point, Slope, Step, Stop, is_lone_turn, last_stop, scale }
+import ./steps { Fraction, Point, Slope, Step, Stop, is_lone_turn, last_stop, scale }
 
 // Squared distances are counted in units of 1 / precision.
 pub const precision = 1 << 60
@@ -52,14 +52,14 @@ pub fn squared_error(steps: [Step], ideal: Ideal) -> Integer {
 
 // The same ideal positions in terms of where the cells are after a step, supposing that the step
 // rounded by this much. The unit gets finer, so that nothing has to be divided.
-fn Ideal.after(self, step: Step, rounding: Int) -> Ideal {
+fn Ideal.after(self, step: Step, rounding: Fraction) -> Ideal {
   claim result.follows(self, step, rounding)
   claim if step is :turn(quarters) and @is_turn(quarters) { result.is_turn(0) }
 
   Ideal { x: @x.after(step, rounding), y: @y.after(step, rounding), unit: @unit.mul_int(scale) }
 }
 
-fn Form.after(self, step: Step, rounding: Int) -> Form {
+fn Form.after(self, step: Step, rounding: Fraction) -> Form {
   claim result.follows(self, step, rounding)
 
   per_x = @per_x.mul_int(scale)
@@ -73,12 +73,17 @@ fn Form.after(self, step: Step, rounding: Int) -> Form {
     :slide_rows(slope) => Form {
       per_x,
       per_y: per_y.sub(@per_x.mul(exact(slope))),
-      offset: offset.sub(@per_x.mul_int(rounding)),
+      offset: offset.sub(@per_x.mul_int(slope.offset + rounding)),
     }
     :slide_columns(slope) => Form {
       per_x: per_x.sub(@per_y.mul(exact(slope))),
       per_y,
-      offset: offset.sub(@per_y.mul_int(rounding)),
+      offset: offset.sub(@per_y.mul_int(slope.offset + rounding)),
+    }
+    :shift(by) => Form {
+      per_x,
+      per_y,
+      offset: offset.sub(per_x.mul_int(by.x)).sub(per_y.mul_int(by.y)),
     }
   }
 }

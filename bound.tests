@@ -36,3 +36,17 @@ test "steps that make a different map are judged at the edge of the range" {
   // A quarter of 2^31 is 2^29.
   expect squared_error([], in_quarters(4, 1, 0, 4)) == Integer.from_int(precision).shl(58)
 }
+
+test "a shift is an error of its own length, unless it's taken back" {
+  shift = Step.shift(Stop { x: 3, y: -4 })
+  expect squared_error([shift], in_quarters(4, 0, 0, 4)) == Integer.from_int(precision).mul_int(25)
+  expect squared_error([shift, :turn(1), :shift(Stop { x: -4, y: -3 })], in_quarters(0, -4, 4, 0))
+    .is_zero()
+}
+
+test "an offset adds to a shear's rounding" {
+  slope = Slope { ..one_half, offset: each(1, -1) * scale / 4 }
+  expect squared_error([:slide_rows(slope)], in_quarters(4, 2, 0, 4)).to_int() == precision / 16 * 9
+  expect squared_error([:slide_columns(slope)], in_quarters(4, 0, 2, 4)).to_int()
+    == precision / 16 * 9
+}

@@ -13,6 +13,7 @@ fn unrounded(steps: [Step], from_x: F64, from_y: F64) -> (F64, F64) {
       :mirror => x = -x
       :slide_rows(slope) => x += slope.float() * y
       :slide_columns(slope) => y += slope.float() * x
+      :shift(_) => panic("a factoring leaves (0, 0) in place")
     }
   }
 

@@ -7,8 +7,8 @@ import ./distance { covers, stated_distance }
 import ./factor { factorings }
 import ./matrix { BadMap, Matrix, bound_carries_over, is_turn_by, lands_on_a_column }
 import ./steps {
-  Point, Step, are_inverses, destination, inverse, inverse_restores, is_lone_turn, move,
-  never_collide,
+  Point, Slope, Step, are_inverses, destination, inverse, inverse_restores, is_lone_turn, move,
+  never_collide, scale,
 }
 
 // A way to move every cell of the grid to a place of its own, near where a matrix would put it.
@@ -184,9 +184,16 @@ fn describe(step: Step) -> Text {
   match step {
     :turn(quarters) => "turn {quarters * 90} degrees"
     :mirror => "mirror x"
-    :slide_rows(slope) => "slide rows by {slope.float().to_fixed(4)}"
-    :slide_columns(slope) => "slide columns by {slope.float().to_fixed(4)}"
+    :slide_rows(slope) => "slide rows by {describe_slope(slope)}"
+    :slide_columns(slope) => "slide columns by {describe_slope(slope)}"
+    :shift(by) => "shift by ({by.x}, {by.y})"
   }
+}
+
+fn describe_slope(slope: Slope) -> Text {
+  steepness = slope.float().to_fixed(4)
+  if slope.offset == 0 { return steepness }
+  "{steepness} with offset {(F64(slope.offset) / F64(scale)).to_fixed(4)}"
 }
 
 // Where a cell goes, or none if it's refused.

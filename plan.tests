@@ -1,3 +1,5 @@
+import ./steps { Stop }
+
 fn at(x: i32, y: i32) -> Point { Point { x, y } }
 
 fn plan_of(xx: F64, xy: F64, yx: F64, yy: F64) -> Plan { Plan.of(Matrix { xx, xy, yx, yy }) }
@@ -143,3 +145,8 @@ test "a rotation after a steep whole shear is as accurate as the rotation alone"
   plan = plan_of(turn.xx, 50.0 * turn.xx + turn.xy, turn.yx, 50.0 * turn.yx + turn.yy)
   expect plan.max_error() < Plan.of(turn).max_error() + 0.001
 }
+
+expect describe(:shift(Stop { x: 3, y: -4 })) == "shift by (3, -4)"
+
+expect describe(:slide_rows(Slope { whole: 1, fraction: scale / 2, offset: -scale / 4 }))
+  == "slide rows by 1.5000 with offset -0.2500"

@@ -13,26 +13,30 @@ pub type Wide = Int where it > Int.min_value()
 pub const scale = 1 << 62
 
 // How far a shear slides each row or column past the one before: whole + fraction / scale cells.
-pub data Slope { whole: Wide, fraction: Fraction }
+// They all slide by offset / scale more, before that's rounded.
+pub data Slope { whole: Wide, fraction: Fraction, offset: Fraction = 0 }
 
 pub type Fraction = Int where -scale < it < scale
 
 pub type Step =
   | turn(Quarters)        // Each quarter takes the x axis to the y axis.
   | mirror                // Negates x.
-  | slide_rows(Slope)     // Adds slope * y to x, rounded.
-  | slide_columns(Slope)  // Adds slope * x to y, rounded.
+  | slide_rows(Slope)     // Adds slope * y + offset to x, rounded.
+  | slide_columns(Slope)  // Adds slope * x + offset to y, rounded.
+  | shift(Stop)           // Adds this to every place.
 
 pub type Quarters = Int where 1 <= it <= 3
 
-pub fn Slope.negated(self) -> Slope { Slope { whole: -@whole, fraction: -@fraction } }
+pub fn Slope.negated(self) -> Slope {
+  Slope { whole: -@whole, fraction: -@fraction, offset: -@offset }
+}
 
 pub fn Slope.float(self) -> F64 { F64(@whole) + F64(@fraction) / F64(scale) }
 
 // How many cells the row or column with this number slides. Halves round away from zero, so that
 // the opposite slope slides it back by exactly as much.
 fn Slope.slide(self, line: Wide) -> i128 {
-  part = i128(@fraction) * line
+  part = i128(@fraction) * line + @offset
   i128(@whole) * line + ((part + scale / 2 - Int(part < 0)) >> 62)
 }
 
@@ -42,6 +46,7 @@ pub fn Step.move(self, from: Stop) -> Stop? {
     :turn(_) | :mirror => false
     :slide_rows(slope) => not fits_wide(from.x + slope.slide(from.y))
     :slide_columns(slope) => not fits_wide(from.y + slope.slide(from.x))
+    :shift(by) => not (fits_wide(from.x + by.x) and fits_wide(from.y + by.y))
   }
 
   Stop { x, y } = from
@@ -52,6 +57,7 @@ pub fn Step.move(self, from: Stop) -> Stop? {
     :mirror => Stop { x: -x, y }
     :slide_rows(slope) => Stop { x: try Wide.of(x + slope.slide(y)), y }
     :slide_columns(slope) => Stop { x, y: try Wide.of(y + slope.slide(x)) }
+    :shift(by) => Stop { x: try Wide.of(i128(x) + by.x), y: try Wide.of(i128(y) + by.y) }
   }
 }
 
@@ -61,6 +67,7 @@ pub fn Step.inverse(self) -> Step {
     :mirror => :mirror
     :slide_rows(slope) => :slide_rows(slope.negated())
     :slide_columns(slope) => :slide_columns(slope.negated())
+    :shift(by) => :shift(Stop { x: -by.x, y: -by.y })
   }
 }
 
@@ -69,8 +76,12 @@ pub fn Step.max_rounding(self) -> Int {
   claim every from: Stop { -result <= @rounding(from) <= result }
 
   match self {
-    :turn(_) | :mirror => 0
-    :slide_rows(slope) | :slide_columns(slope) => if slope.fraction == 0 { 0 } else { scale / 2 }
+    :turn(_) | :mirror | :shift(_) => 0
+    :slide_rows(slope) | :slide_columns(slope) => if slope.fraction == 0 and slope.offset == 0 {
+      0
+    } else {
+      scale / 2
+    }
   }
 }
 
@@ -114,9 +125,9 @@ pub spec fn Slope.scaled(self) -> Int { @whole * scale + @fraction }
 // How much further this step slides a cell than an unrounded shear would, in units of 1 / scale.
 pub spec fn Step.rounding(self, from: Stop) -> Int {
   match self {
-    :turn(_) | :mirror => 0
-    :slide_rows(slope) => slope.slide(from.y) * scale - slope.scaled() * from.y
-    :slide_columns(slope) => slope.slide(from.x) * scale - slope.scaled() * from.x
+    :turn(_) | :mirror | :shift(_) => 0
+    :slide_rows(slope) => slope.slide(from.y) * scale - slope.scaled() * from.y - slope.offset
+    :slide_columns(slope) => slope.slide(from.x) * scale - slope.scaled() * from.x - slope.offset
   }
 }
 

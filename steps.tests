@@ -15,6 +15,21 @@ test "a shear slides whole rows or columns, and rounds halves away from zero" {
   expect move([:slide_columns(one_half)], at(i32(line), 10)) == at(i32(line), i32(10 + slide))
 }
 
+test "an offset is added to each slide before it's rounded" {
+  slope = Slope { ..one_half, offset: scale / 4 }
+  (line, slide) = each((-3, -1), (-2, -1), (-1, 0), (0, 0), (1, 1), (2, 1), (3, 2))
+  expect move([:slide_rows(slope)], at(10, i32(line))) == at(i32(10 + slide), i32(line))
+  expect move([:slide_columns(slope)], at(i32(line), 10)) == at(i32(line), i32(10 + slide))
+}
+
+test "a shift moves every cell alike, and never wraps around" {
+  expect move([:shift(Stop { x: 5, y: -7 })], at(3, 1)) == at(8, -6)
+  expect move([:shift(Stop { x: 0, y: 1 })], at(0, i32.max_value())) is none
+
+  far = Step.shift(each(Stop { x: Int.max_value(), y: 0 }, Stop { x: 0, y: Int.max_value() }))
+  expect move([far, far], at(0, 0)) is none
+}
+
 test "a coordinate that would overflow is refused" {
   expect move([:turn(2)], at(i32.min_value(), 0)) is none
   expect move([:slide_rows(one_half)], at(i32.max_value(), 1)) is none

@@ -19,7 +19,7 @@ spec fn Form.follows(self, before: Form, step: Step, rounding: Int) -> Bool {
 
 spec fn Form.along(self, step: Step) -> Int {
   match step {
-    :turn(_) | :mirror => 0
+    :turn(_) | :mirror | :shift(_) => 0
     :slide_rows(_) => @per_x.value()
     :slide_columns(_) => @per_y.value()
   }
