@@ -3,6 +3,7 @@
 part proofs/grid
 
 import ./plan { Overflow, Plan, keeps_apart }
+import ./position { Position }
 import ./steps { Point }
 
 // A rectangle of places, all of which are Points.
@@ -229,6 +230,12 @@ pub fn Frame.has(self, place: Point) -> Bool {
   claim result == (0 <= place.x - @left < @width and 0 <= place.y - @top < @height)
 
   @left <= place.x < @left + @width and @top <= place.y < @top + @height
+}
+
+// The pivot about which the frame turns in place. If it has no places, this is (left, top).
+pub fn Frame.middle(self) -> Position {
+  if @width == 0 or @height == 0 { return Position { x: F64(@left), y: F64(@top) } }
+  Position { x: F64(@left) + F64(@width - 1) / 2.0, y: F64(@top) + F64(@height - 1) / 2.0 }
 }
 
 fn Frame.index(self, place: Point) -> Int {

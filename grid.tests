@@ -43,6 +43,19 @@ test "a grid may reach the edge of the range, but not pass it" {
   expect Grid<Int>.of([1, 2], width: each(1, 2), corner: at(edge, edge)) fails :out_of_range
 }
 
+test "a frame's middle is halfway between its first and last places" {
+  expect Frame { left: 0, top: 0, width: 4, height: 4 }.middle() == Position { x: 1.5, y: 1.5 }
+  expect Frame { left: -7, top: 10, width: 3, height: 2 }.middle() == Position { x: -6.0, y: 10.5 }
+
+  edge = Frame { left: i32.min_value(), top: i32.max_value(), width: 1 << 32, height: 1 }
+  expect edge.middle() == Position { x: -0.5, y: 2147483647.0 }
+}
+
+test "the middle of a frame with no places is its corner" {
+  (width, height) = each((0, 0), (0, 5), (5, 0))
+  expect Frame { left: 3, top: -4, width, height }.middle() == Position { x: 3.0, y: -4.0 }
+}
+
 test "a quarter turn stands a grid on its side" {
   turned = Grid<Int>.of([1, 2, 3, 4, 5, 6], width: 3).moved_by(Plan.rotation(90.0))
   expect turned.frame == Frame { left: -1, top: 0, width: 2, height: 3 }

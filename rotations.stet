@@ -5,9 +5,11 @@ pub module
 import ./grid
 import ./matrix
 import ./plan
+import ./position
 import ./steps
 
 pub type Point = steps.Point
+pub type Position = position.Position
 pub type Matrix = matrix.Matrix
 pub type Plan = plan.Plan
 pub type Grid<T: Owned> = grid.Grid<T>
