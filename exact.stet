@@ -3,6 +3,9 @@
 
 import big { Integer, power }
 
+// How many binary places those units have.
+pub const places = 1074
+
 // What 1.0 is in those units.
 pub spec fn one() -> Int { power(2, 1074) }
 

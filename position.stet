@@ -1,5 +1,36 @@
 // Positions that may lie between cells, as a pivot or a target does.
 
-// Whole numbers are cells' centers, and a pair such as (7.5, 7.5) is a corner where four cells
-// meet.
+import big { Integer }
+import ./exact { exact_value, exactly, one, places }
+import ./steps { Point }
+
+// Whole numbers are cells' centers, and (7.5, 7.5) is a corner where four cells meet.
 pub data Position { x: F64, y: F64 }
+
+// A position in the units of exact.stet, so that working with it rounds nothing.
+pub data Spot { x: Integer, y: Integer }
+
+internal fn Position.spot(self) -> Spot {
+  claim result.x.value() == exact_value(@x) and result.y.value() == exact_value(@y)
+
+  Spot { x: exactly(@x), y: exactly(@y) }
+}
+
+// Rounds a position that's in range down to a cell, and also returns the fractions that are left.
+// Floats can't always hold those, as for -1e-300.
+internal fn Position.split(self) -> (Point, Spot) {
+  (x, rest_x) = split(@x)
+  (y, rest_y) = split(@y)
+  (Point { x, y }, Spot { x: rest_x, y: rest_y })
+}
+
+fn split(coordinate: F64) -> (i32, Integer) {
+  claim result.0 * one() + result.1.value() == exact_value(coordinate)
+  claim 0 <= result.1.value() < one()
+
+  exact = exactly(coordinate)
+  whole = exact.shr(places)
+  (i32(whole.to_int() else panic("it's in range")), exact.sub(whole.shl(places)))
+}
+
+pub fn Spot.is_zero(self) -> Bool { @x.is_zero() and @y.is_zero() }

@@ -1,0 +1,122 @@
+// Fits a factoring to a pivot and a target. Nothing has to trust this, as with factor.stet.
+//
+// A shear that rounds can slide by any offset at no cost in accuracy. So each one shears about the
+// pivot, and also nudges it toward the target. Two such shears can take it all the way there. With
+// fewer, a last shift by whole cells leaves it as near as it can be.
+
+import big { Integer }
+import ./exact { places }
+import ./position { Spot }
+import ./steps { Fraction, Point, Slope, Step, Stop, Wide, scale }
+
+// Some steps, and the shift that follows them.
+pub data Route { steps: List<Step>, shift: Stop }
+
+// Given the fractions of a pivot and a target, returns none if the shift is too long to hold.
+pub fn aimed(factoring: [Step], pivot: Spot, target: Spot) -> Route? {
+  var steps = List<Step>(), center = pivot
+  for done, step in factoring {
+    fitted: Step = match step {
+      :slide_rows(slope) if rounds(step) =>
+        :slide_rows(try about(slope, center.y, nudge(factoring[done..], center, target)))
+      :slide_columns(slope) if rounds(step) =>
+        :slide_columns(try about(slope, center.x, nudge(factoring[done..], center, target)))
+      else => step
+    }
+
+    steps.push(fitted)
+    center = after(center, fitted)
+  }
+
+  x = try Wide.of(try nearest(target.x.sub(center.x)).to_int())
+  y = try Wide.of(try nearest(target.y.sub(center.y)).to_int())
+  Route { steps, shift: Stop { x, y } }
+}
+
+// All the steps for a pivot and a target that have the route's fractions and these whole parts.
+pub fn Route.between(self, start: Point, end: Point) -> List<Step> {
+  (x, y) = (@shift.x + end.x, @shift.y + end.y)
+  if @steps.is_empty() { return shift_by(x - start.x, y - start.y) }
+  shift_by(-Int(start.x), -Int(start.y)) + @steps + shift_by(x, y)
+}
+
+fn shift_by(x: Wide, y: Wide) -> List<Step> {
+  if x == 0 and y == 0 { [] } else { [:shift(Stop { x, y })] }
+}
+
+// How far the first step, a shear that rounds, should slide the center that it shears about.
+fn nudge(steps: [Step], center: Spot, target: Spot) -> Integer {
+  end = carried(center, steps)
+  gap = Spot { x: target.x.sub(end.x), y: target.y.sub(end.y) }
+  along = carried(axis(steps[0]), steps)
+
+  // If a later shear rounds too, leave just the part of the gap that it can close.
+  if steps[1..].find_where(rounds) is some(skipped) {
+    later = carried(axis(steps[1 + skipped]), steps[1 + skipped..])
+    if cross(gap, later).div_rounded(cross(along, later), :floor) is some(share) { return share }
+  }
+
+  // Otherwise shifts can only take the center from one line that runs along this shear to another.
+  // Head for the nearest point of the nearest line.
+  across = carried(after(axis(steps[0]), :turn(1)), steps)
+  lines = nearest(cross(along, gap)).shl(places)
+  dot(gap, along).sub(lines.mul(dot(across, along))).div_rounded(dot(along, along), :floor)
+    else panic("steps never shrink an axis to nothing")
+}
+
+// Gives a slope the offset by which it slides this line by the nudge, give or take whole cells.
+fn about(slope: Slope, line: Integer, nudge: Integer) -> Slope? {
+  // An even fraction can be halved exactly, so a shear about a corner is exactly symmetric.
+  fraction = try Fraction.of(slope.fraction + slope.fraction % 2)
+  slide = nudge.sub(scaled(line, fraction))
+  offset = slide.sub(nearest(slide).shl(places)).mul_int(scale).shr(places)
+  Slope { ..slope, fraction, offset: offset.to_int() else panic("it's at most half a cell") }
+}
+
+// Where the steps take a center, if those that round shear about it and don't nudge it.
+fn carried(center: Spot, steps: [Step]) -> Spot {
+  var spot = center
+  for step in steps {
+    if not rounds(step) { spot = after(spot, step) }
+  }
+
+  spot
+}
+
+// Where a step takes a spot, without rounding it to a cell.
+fn after(spot: Spot, step: Step) -> Spot {
+  Spot { x, y } = spot
+  match step {
+    :turn(1) => Spot { x: y.neg(), y: x }
+    :turn(2) => Spot { x: x.neg(), y: y.neg() }
+    :turn(_) => Spot { x: y, y: x.neg() }
+    :mirror => Spot { x: x.neg(), y }
+    :slide_rows(slope) => Spot { x: x.add(slide(slope, y)), y }
+    :slide_columns(slope) => Spot { x, y: y.add(slide(slope, x)) }
+    :shift(_) => panic("a factoring has no shifts")
+  }
+}
+
+fn slide(slope: Slope, line: Integer) -> Integer {
+  offset = scaled(Integer.from_int(1).shl(places), slope.offset)
+  line.mul_int(slope.whole).add(scaled(line, slope.fraction)).add(offset)
+}
+
+fn scaled(length: Integer, fraction: Fraction) -> Integer {
+  length.mul_int(fraction).div_rounded(Integer.from_int(scale), :floor) else panic("scale isn't 0")
+}
+
+// The whole number of cells that's nearest. A half goes to the greater one.
+fn nearest(length: Integer) -> Integer { length.shr(places - 1).add_int(1).shr(1) }
+
+fn rounds(step: Step) -> Bool { step.max_rounding() > 0 }
+
+// The direction in which a shear slides, as a vector of length 1 in any unit.
+fn axis(shear: Step) -> Spot {
+  (x, y) = if shear is :slide_rows(_) { (1, 0) } else { (0, 1) }
+  Spot { x: Integer.from_int(x), y: Integer.from_int(y) }
+}
+
+fn cross(a: Spot, b: Spot) -> Integer { a.x.mul(b.y).sub(a.y.mul(b.x)) }
+
+fn dot(a: Spot, b: Spot) -> Integer { a.x.mul(b.x).add(a.y.mul(b.y)) }
