@@ -167,7 +167,7 @@ spec fn Ideal.squared_miss(self, from: Stop, to: Stop) -> Int {
   squared_length(@x.at(from) - @unit.value() * to.x, @y.at(from) - @unit.value() * to.y)
 }
 
-spec fn Form.at(self, stop: Stop) -> Int {
+pub spec fn Form.at(self, stop: Stop) -> Int {
   @per_x.value() * stop.x + @per_y.value() * stop.y + @offset.value()
 }
 

@@ -5,17 +5,22 @@ part proofs/matrix
 import big { Integer }
 import ./bound { Form, Ideal, precision }
 import ./distance { covers }
-import ./exact { Binary, exact_value, exactly, known_values, negation_is_exact, one }
+import ./exact {
+  Binary, exact_value, exactly, known_values, negation_is_exact, one, places, powers_add,
+}
+import ./position { Position, Spot, origin }
 import ./steps { Point }
 
 // Takes (x, y) to (xx * x + xy * y, yx * x + yy * y).
 pub data Matrix { xx: F64, xy: F64, yx: F64, yy: F64 }
 
-// Why an angle or a matrix has no plan.
+// Why there's no plan.
 pub type BadMap =
   | not_finite
   | changes_area(F64)  // This holds the determinant.
   | too_steep          // It takes a neighbor of (0, 0) out of the range of a Point.
+  | bad_pivot          // A coordinate isn't finite, or is out of the range of a Point.
+  | bad_target         // The same for the target.
 
 BadMap is Shown {
   fn text(self) -> Text {
@@ -23,6 +28,8 @@ BadMap is Shown {
       :not_finite => "the angle or the matrix isn't finite"
       :changes_area(determinant) => "the matrix's determinant is {determinant}, and not 1 or -1"
       :too_steep => "the matrix has an entry that's too large for 32-bit coordinates"
+      :bad_pivot => "the pivot isn't finite, or is beyond the range of 32-bit coordinates"
+      :bad_target => "the target isn't finite, or is beyond the range of 32-bit coordinates"
     }
   }
 }
@@ -131,7 +138,7 @@ internal fn Matrix.inverse(self) -> Matrix {
 
 // The same map in whole numbers, with nothing rounded.
 internal fn Matrix.ideal(self) -> Ideal {
-  claim @is_exactly(result)
+  claim @is_exactly(result, origin.spot(), origin.spot())
   claim every quarters in 0..4 {
     if @is_turn(quarters) { result.is_turn(quarters) }
   } by {
@@ -150,6 +157,41 @@ fn form(per_x: Binary, per_y: Binary, shift: Size) -> Form {
 
   Form { per_x: per_x.in_units(shift), per_y: per_y.in_units(shift), offset: Integer.from_int(0) }
 }
+
+// The same about a pivot, which it takes to the target.
+internal fn Matrix.ideal_about(self, pivot: Spot, target: Spot) -> Ideal {
+  claim @is_exactly(result, pivot, target)
+
+  ideal = @ideal()
+  if pivot.is_zero() and target.is_zero() { return ideal }
+
+  x = ideal.unit.mul(target.x).sub(ideal.x.per_x.mul(pivot.x)).sub(ideal.x.per_y.mul(pivot.y))
+  y = ideal.unit.mul(target.y).sub(ideal.y.per_x.mul(pivot.x)).sub(ideal.y.per_y.mul(pivot.y))
+
+  // The unit only gets as much finer as these offsets need, which keeps the arithmetic short.
+  finer = max(places_in(x), places_in(y))
+  Ideal {
+    x: with_offset(ideal.x, x, finer),
+    y: with_offset(ideal.y, y, finer),
+    unit: ideal.unit.shl(finer),
+  }
+}
+
+type Places = Int where 0 <= it <= places
+
+// How many binary places it takes to write this many units of 2^-1074.
+fn places_in(count: Integer) -> Places {
+  zeros = count.magnitude.trailing_zeros() else return 0
+  places - min(zeros, places)
+}
+
+fn with_offset(form: Form, count: Integer, finer: Places) -> Form {
+  offset = count.shr(places - finer)
+  if offset.shl(places - finer).compare(count) != 0 { panic("only zeros are dropped") }
+  Form { per_x: form.per_x.shl(finer), per_y: form.per_y.shl(finer), offset }
+}
+
+internal fn Matrix.is_whole(self) -> Bool { @entries().all(entry => entry == entry.round()) }
 
 internal fn Matrix.is_finite(self) -> Bool {
   claim result == (@xx.is_finite() and @xy.is_finite() and @yx.is_finite() and @yy.is_finite())
@@ -184,13 +226,34 @@ pub spec fn Matrix.is_turn(self, quarters: Int) -> Bool {
 
 // Whether `to` is within this distance of where the matrix would put `from`, with nothing rounded.
 pub spec fn Matrix.is_within(self, distance: F64, from: Point, to: Point) -> Bool {
-  x = gap(@xx, @xy, from, to.x)
-  y = gap(@yx, @yy, from, to.y)
-  x * x + y * y <= exact_value(distance) * exact_value(distance)
+  @is_within_about(origin, origin, distance, from, to)
 }
 
-spec fn gap(per_x: F64, per_y: F64, from: Point, target: Int) -> Int {
-  exact_value(per_x) * from.x + exact_value(per_y) * from.y - one() * target
+// Whether `to` is within this distance of target + matrix * (from - pivot), with nothing rounded.
+pub spec fn Matrix.is_within_about(
+  self,
+  pivot: Position,
+  target: Position,
+  distance: F64,
+  from: Point,
+  to: Point,
+) -> Bool {
+  x = ideal_coordinate(@xx, @xy, from, pivot, target.x) - to.x * (one() * one())
+  y = ideal_coordinate(@yx, @yy, from, pivot, target.y) - to.y * (one() * one())
+  x * x + y * y <= exact_value(distance) * exact_value(distance) * (one() * one())
+}
+
+// This multiplies floats, so a cell is one() * one() of its units.
+pub spec fn ideal_coordinate(
+  per_x: F64,
+  per_y: F64,
+  from: Point,
+  pivot: Position,
+  target: F64,
+) -> Int {
+  exact_value(target) * one()
+    + exact_value(per_x) * (from.x * one() - exact_value(pivot.x))
+    + exact_value(per_y) * (from.y * one() - exact_value(pivot.y))
 }
 
 // Whether this matrix times the other is the identity, scaled by just as much as the other scales
@@ -205,15 +268,23 @@ pub spec fn Matrix.undoes(self, other: Matrix) -> Bool {
 
 spec fn product(a: F64, b: F64) -> Int { exact_value(a) * exact_value(b) }
 
-// Whether each of the ideal's fractions is equal to the float that it stands for.
-internal spec fn Matrix.is_exactly(self, ideal: Ideal) -> Bool {
+// Whether each of the ideal's fractions is equal to the float that it stands for, and its offsets
+// take the pivot to the target.
+internal spec fn Matrix.is_exactly(self, ideal: Ideal, pivot: Spot, target: Spot) -> Bool {
   Ideal { x, y, unit } = ideal
   is_ratio(@xx, x.per_x, unit)
     and is_ratio(@xy, x.per_y, unit)
-    and x.offset.value() == 0
+    and takes(x, pivot, target.x, unit)
     and is_ratio(@yx, y.per_x, unit)
     and is_ratio(@yy, y.per_y, unit)
-    and y.offset.value() == 0
+    and takes(y, pivot, target.y, unit)
+}
+
+spec fn takes(form: Form, pivot: Spot, target: Integer, unit: Integer) -> Bool {
+  form.per_x.value() * pivot.x.value()
+      + form.per_y.value() * pivot.y.value()
+      + form.offset.value() * one()
+    == target.value() * unit.value()
 }
 
 spec fn is_ratio(entry: F64, count: Integer, unit: Integer) -> Bool {

@@ -6,15 +6,24 @@ import ./bound { Ideal, is_bound, squared_error }
 import ./distance { covers, stated_distance }
 import ./factor { factorings }
 import ./matrix { BadMap, Matrix, bound_carries_over, is_turn_by, lands_on_a_column }
+import ./position { Position, Spot, origin }
+import ./route { Route, aimed }
 import ./steps {
-  Point, Slope, Step, are_inverses, destination, inverse, inverse_restores, is_lone_turn, move,
-  never_collide, scale,
+  Point, Slope, Step, Stop, are_inverses, destination, inverse, inverse_restores, is_lone_turn,
+  move, never_collide, scale,
 }
 
-// A way to move every cell of the grid to a place of its own, near where a matrix would put it.
-pub type Plan { pub readonly matrix: Matrix, steps: List<Step>, distance: F64 }
+// A way to move every cell of the grid to a place of its own, near its ideal position, which is
+// target + matrix * (cell - pivot).
+pub type Plan {
+  pub readonly matrix: Matrix,
+  pub readonly pivot: Position,
+  pub readonly target: Position,
+  steps: List<Step>,
+  distance: F64,
+}
   claim @matrix.is_finite() and @distance.is_finite() and @distance >= 0.0
-  claim stays_within(@distance, @steps, @matrix)
+  claim stays_within(@distance, @steps, @matrix, @pivot, @target)
 
 // The cell at `from` would get a coordinate that doesn't fit in an i32.
 pub data Overflow { from: Point }
@@ -23,29 +32,66 @@ Overflow is Shown {
   fn text(self) -> Text { "the cell at ({@from.x}, {@from.y}) would move out of range" }
 }
 
-// Plans a rotation about (0, 0). A positive angle turns the x axis toward the y axis, which is
-// clockwise on a screen where y grows downward.
-pub fn Plan.rotation(degrees: F64) -> Plan fails BadMap {
-  claim fails == (Matrix.rotation(degrees).problem() is not none)
-  claim if succeeds { identical(result.matrix, Matrix.rotation(degrees)) }
-  claim if succeeds { result.is_best() }
-  claim every quarters in 0..4 {
-    if is_turn_by(degrees, quarters) { succeeds and result.is_turn(quarters) }
+// Plans a rotation about the pivot, which lands on the target, or else stays where it is. A
+// positive angle turns the x axis toward the y axis, which is clockwise if y grows downward.
+pub fn Plan.rotation(degrees: F64, pivot: Position = origin, target: Position? = none) -> Plan
+    fails BadMap {
+  claim fails == (problem(Matrix.rotation(degrees), pivot, target else pivot) is not none)
+  claim if succeeds {
+    result.is_for(Matrix.rotation(degrees), pivot, target else pivot)
   }
 
-  Plan.of(Matrix.rotation(degrees))
+  claim if succeeds { result.is_best() }
+  claim every quarters in 0..4 {
+    if is_turn_by(degrees, quarters) and pivot == origin and (target else pivot) == origin {
+      succeeds and result.is_turn(quarters)
+    }
+  }
+
+  Plan.of(Matrix.rotation(degrees), pivot, target)
 }
 
-// Plans a linear map whose determinant is 1 or -1, by the factoring with the smallest max_error.
-pub fn Plan.of(matrix: Matrix) -> Plan fails BadMap {
-  claim fails == (matrix.problem() is not none)
-  claim if succeeds { identical(result.matrix, matrix) }
+// Plans a linear map whose determinant is 1 or -1, by the factoring with the smallest max_error. A
+// cell's ideal position is target + matrix * (cell - pivot), and the target defaults to the pivot.
+pub fn Plan.of(matrix: Matrix, pivot: Position = origin, target: Position? = none) -> Plan
+    fails BadMap {
+  claim fails == (problem(matrix, pivot, target else pivot) is not none)
+  claim if succeeds { result.is_for(matrix, pivot, target else pivot) }
   claim if succeeds { result.is_best() }
   claim every quarters in 0..4 {
-    if matrix.is_turn(quarters) { succeeds and result.is_turn(quarters) }
+    if matrix.is_turn(quarters) and pivot == origin and (target else pivot) == origin {
+      succeeds and result.is_turn(quarters)
+    }
   }
 
-  if matrix.problem() is some(problem) { fail problem }
+  landing = target else pivot
+  if problem(matrix, pivot, landing) is some(reason) { fail reason }
+  if pivot == origin and landing == origin {
+    return Plan { ..about_origin(matrix), pivot, target: landing }
+  }
+
+  // The whole parts only add shifts, so a sprite comes out the same wherever it sits.
+  (start, pivot_fractions) = pivot.split()
+  (end, target_fractions) = landing.split()
+  route = best_route(matrix, pivot_fractions, target_fractions)
+  measured(matrix, route.between(start, end), pivot, landing)
+}
+
+fn problem(matrix: Matrix, pivot: Position, target: Position) -> BadMap? {
+  if matrix.problem() is some(reason) { return reason }
+  if not pivot.is_in_range() { return :bad_pivot }
+  if not target.is_in_range() { return :bad_target }
+  none
+}
+
+fn about_origin(matrix: Matrix) -> Plan {
+  proved require matrix.is_finite()
+
+  claim result.is_for(matrix, origin, origin) and result.is_best()
+  claim every quarters in 0..4 {
+    if matrix.is_turn(quarters) { result.is_turn(quarters) }
+  }
+
   plans = factorings(matrix).map(steps => measured(matrix, steps))
   best = plans.min_by(plan => (plan.max_error(), plan.steps.size))
     else panic("the shears fit when the largest entry is the middle slope")
@@ -59,33 +105,67 @@ pub fn Plan.of(matrix: Matrix) -> Plan fails BadMap {
   best
 }
 
-fn measured(matrix: Matrix, take steps: List<Step>) -> Plan {
-  require matrix.is_finite()
+// Chooses the route for the fractions of a pivot and a target.
+fn best_route(matrix: Matrix, pivot: Spot, target: Spot) -> Route {
+  proved require matrix.is_finite()
 
-  claim identical(result.matrix, matrix) and result.steps == old steps
-  claim every quarters in 0..4 {
-    if matrix.is_turn(quarters) and is_lone_turn(old steps, quarters) { result.distance == 0.0 }
+  if pivot.is_zero() and target.is_zero() {
+    return Route { steps: about_origin(matrix).steps, shift: Stop { x: 0, y: 0 } }
   }
 
-  ideal = matrix.ideal()
-  squared = squared_error(steps, ideal)
-  distance = stated_distance(squared)
-  proof stated_bound_holds(matrix, ideal, steps, squared.value(), distance)
-  Plan { matrix, steps, distance }
+  // A whole matrix keeps its exact steps, so that every cell goes to the nearest place.
+  choices = if matrix.is_whole() { [about_origin(matrix).steps] } else { factorings(matrix) }
+  routes = choices.filter_map(steps => aimed(steps, pivot, target))
+  ideal = matrix.ideal_about(pivot, target)
+  routes.min_by(route => rank(route, ideal))
+    else panic("steps that follow the matrix leave the pivot within a short shift of the target")
 }
 
-// The plan that puts every cell back exactly. Planning the inverse matrix afresh may not.
+// The distance that a route would state, and how many steps it takes.
+fn rank(route: Route, ideal: Ideal) -> (F64, Int) {
+  steps = route.between(Point { x: 0, y: 0 }, Point { x: 0, y: 0 })
+  (stated_distance(squared_error(steps, ideal)), steps.size)
+}
+
+fn measured(
+  matrix: Matrix,
+  take steps: List<Step>,
+  pivot: Position = origin,
+  target: Position = origin,
+) -> Plan {
+  require matrix.is_finite()
+
+  claim result.is_for(matrix, pivot, target) and result.steps == old steps
+  claim every quarters in 0..4 {
+    if matrix.is_turn(quarters)
+        and is_lone_turn(old steps, quarters)
+        and pivot == origin
+        and target == origin {
+      result.distance == 0.0
+    }
+  }
+
+  ideal = matrix.ideal_about(pivot.spot(), target.spot())
+  squared = squared_error(steps, ideal)
+  distance = stated_distance(squared)
+  proof stated_bound_holds(matrix, pivot, target, ideal, steps, squared.value(), distance)
+  Plan { matrix, pivot, target, steps, distance }
+}
+
+// The plan that puts every cell back exactly, with the pivot and target swapped. Planning the
+// inverse matrix afresh may not.
 pub fn Plan.inverse(self) -> Plan {
   claim result.undoes(self)
   claim result.matrix.undoes(@matrix)
+  claim identical(result.pivot, @target) and identical(result.target, @pivot)
   claim every quarters in 0..4 {
     if @is_turn(quarters) { result.is_turn((4 - quarters) % 4) }
   }
 
-  measured(@matrix.inverse(), inverse(@steps))
+  measured(@matrix.inverse(), inverse(@steps), pivot: @target, target: @pivot)
 }
 
-// No cell lands farther than this, in a straight line, from where the matrix would put it. It's
+// No cell lands farther than this, in a straight line, from its ideal position. It's
 // rounded up to four decimal places, and is 0 only if the plan is exact.
 pub fn Plan.max_error(self) -> F64 {
   claim result == @distance and result.is_finite() and result >= 0.0
@@ -97,7 +177,9 @@ pub fn Plan.max_error(self) -> F64 {
 pub fn Plan.move(self, from: Point) -> Point fails Overflow {
   claim if @destination(from) is some(to) { succeeds and result == to } else { fails }
   claim if fails Overflow { from: named } { named == from }
-  claim if succeeds { @matrix.is_within(@max_error(), from, result) }
+  claim if succeeds {
+    @matrix.is_within_about(@pivot, @target, @max_error(), from, result)
+  }
 
   move(@steps, from) else fail Overflow { from }
 }
@@ -202,9 +284,17 @@ pub spec fn Plan.destination(self, from: Point) -> Point? { destination(@steps, 
 // Whether this is the inverse of the other plan.
 pub spec fn Plan.undoes(self, other: Plan) -> Bool { are_inverses(other.steps, @steps) }
 
-// Whether the plan is just a turn by 0, 1, 2 or 3 quarters, and states no error.
+// Whether the plan is just a turn by 0, 1, 2 or 3 quarters about (0, 0), and states no error.
 pub spec fn Plan.is_turn(self, quarters: Int) -> Bool {
-  @matrix.is_turn(quarters) and is_lone_turn(@steps, quarters) and @distance == 0.0
+  @matrix.is_turn(quarters)
+    and is_lone_turn(@steps, quarters)
+    and @distance == 0.0
+    and @pivot == origin
+    and @target == origin
+}
+
+spec fn Plan.is_for(self, matrix: Matrix, pivot: Position, target: Position) -> Bool {
+  identical(@matrix, matrix) and identical(@pivot, pivot) and identical(@target, target)
 }
 
 // Whether it's one of its matrix's factorings, and none states a smaller distance, or the same one
@@ -219,8 +309,16 @@ spec fn Plan.beats(self, other: Plan) -> Bool {
   @distance < other.distance or (@distance == other.distance and @steps.size < other.steps.size)
 }
 
-spec fn stays_within(distance: F64, steps: [Step], matrix: Matrix) -> Bool {
+spec fn stays_within(
+  distance: F64,
+  steps: [Step],
+  matrix: Matrix,
+  pivot: Position,
+  target: Position,
+) -> Bool {
   every from: Point {
-    if destination(steps, from) is some(to) { matrix.is_within(distance, from, to) }
+    if destination(steps, from) is some(to) {
+      matrix.is_within_about(pivot, target, distance, from, to)
+    }
   }
 }

@@ -1,5 +1,3 @@
-import ./steps { Stop }
-
 fn at(x: i32, y: i32) -> Point { Point { x, y } }
 
 fn plan_of(xx: F64, xy: F64, yx: F64, yy: F64) -> Plan { Plan.of(Matrix { xx, xy, yx, yy }) }

@@ -7,8 +7,18 @@ import ./steps { Point }
 // Whole numbers are cells' centers, and (7.5, 7.5) is a corner where four cells meet.
 pub data Position { x: F64, y: F64 }
 
+pub const origin = Position { x: 0.0, y: 0.0 }
+
 // A position in the units of exact.stet, so that working with it rounds nothing.
 pub data Spot { x: Integer, y: Integer }
+
+// Whether it's in the range of a Point, which it isn't if a coordinate is NaN.
+internal fn Position.is_in_range(self) -> Bool {
+  claim result == (-2147483648.0 <= @x <= 2147483647.0 and -2147483648.0 <= @y <= 2147483647.0)
+
+  (least, most) = (F64(i32.min_value()), F64(i32.max_value()))
+  least <= @x <= most and least <= @y <= most
+}
 
 internal fn Position.spot(self) -> Spot {
   claim result.x.value() == exact_value(@x) and result.y.value() == exact_value(@y)

@@ -387,3 +387,105 @@ test "each failure says what went wrong" {
   expect "{overflow}" == "the cell at (3, -4) would move out of range"
   expect "{too_large}" == "the moved grid would be 5 by 7, which exceeds max_area"
 }
+
+fn at(x: i32, y: i32) -> Point { Point { x, y } }
+
+fn position(x: F64, y: F64) -> Position { Position { x, y } }
+
+fn rows_of(grid: Grid<Char>) -> List<Text> {
+  grid.values('.').chunks(grid.frame.width).map(row => row.map(letter => "{letter}").join(""))
+}
+
+test "a square grid is quarter-turned about its middle in place" {
+  grid = Grid.of("abcdefghijklmnop".char_list(), width: 4)
+  expect grid.frame.middle() == position(1.5, 1.5)
+  plan = Plan.rotation(90.0, pivot: grid.frame.middle())
+  turned = grid.moved_by(plan)
+  expect turned.frame == grid.frame and rows_of(turned) == ["miea", "njfb", "okgc", "plhd"]
+  expect plan.max_error() == 0.0 and plan.inverse().max_error() == 0.0
+}
+
+test "an oblong one misses by half a cell each way, and comes back" {
+  grid = Grid.of("abcdef".char_list(), width: 3)
+  expect grid.frame.middle() == position(1.0, 0.5)
+  plan = Plan.rotation(90.0, pivot: grid.frame.middle())
+  turned = grid.moved_by(plan)
+  expect turned.frame == Frame { left: 1, top: 0, width: 2, height: 3 }
+  expect rows_of(turned) == ["da", "eb", "fc"] and plan.max_error() == 0.7072
+  restored = turned.moved_by(plan.inverse())
+  expect restored.frame == grid.frame and rows_of(restored) == ["abc", "def"]
+}
+
+test "a half goes to the greater coordinate on both sides of zero" {
+  plan = Plan.rotation(0.0, target: position(2.5, -0.25))
+  (from, to) = each((-4, -1), (-3, 0), (-2, 1), (0, 3))
+  expect plan.move(at(i32(from), 0)) == at(i32(to), 0) and plan.max_error() == 0.5591
+}
+
+test "a 16 by 16 grid stays symmetric about its middle at every angle" {
+  grid = Grid.of(List.filled_by(256, i => i), width: 16)
+  plan = Plan.rotation(F64(each(0..360)), pivot: grid.frame.middle())
+  expect plan.max_error() < 1.12
+  expect grid.moved_by(plan).values(background: -1).count(value => value >= 0) == 256
+  for y in 0..16 {
+    for x in 0..16 {
+      to = plan.move(at(i32(x), i32(y)))
+      expect plan.move(at(i32(15 - x), i32(15 - y))) == at(15 - to.x, 15 - to.y)
+    }
+  }
+}
+
+test "a sprite comes out the same a thousand cells away" {
+  first = Plan.rotation(30.0, pivot: position(3.25, 12.5), target: position(100.75, -40.125))
+  second = Plan.rotation(30.0, pivot: position(-996.75, 1012.5), target: position(107.75, -49.125))
+  expect first.max_error() < 1.12 and second.max_error() < 1.12
+  back = first.inverse()
+  expect back.pivot == position(100.75, -40.125) and back.target == position(3.25, 12.5)
+  for y in 0..16 {
+    for x in 0..16 {
+      to = first.move(at(i32(x), i32(y)))
+      expect second.move(at(i32(x - 1000), i32(y + 1000))) == at(to.x + 7, to.y - 9)
+      expect back.move(to) == at(i32(x), i32(y))
+    }
+  }
+}
+
+test "a squeeze between two centers states what it does about (0, 0)" {
+  squeeze = Matrix { xx: 2.0, xy: 0.0, yx: 0.0, yy: 0.5 }
+  plan = Plan.of(squeeze, pivot: position(10.0, 10.0), target: position(-5.0, 0.0))
+  expect plan.move(at(20, 50)) == at(15, 20)
+  expect plan.max_error() == 1.1181 and Plan.of(squeeze).max_error() == 1.1181
+}
+
+test "a cell is refused for where it lands, and not for how far it is from the pivot" {
+  half_turn = Plan.rotation(180.0, pivot: position(-0.5, -0.5))
+  expect half_turn.move(at(-2147483648, -2147483648)) == at(2147483647, 2147483647)
+
+  leftward = Plan.rotation(0.0, position(2147483647.0, 0.0), position(2147483646.0, 0.0))
+  expect leftward.move(at(-2147483647, 0)) == at(-2147483648, 0)
+  expect leftward.move(at(-2147483648, 0)) fails Overflow { .. }
+  expect half_turn.max_error() == 0.0 and leftward.max_error() == 0.0
+}
+
+test "a pivot or a target that's out of range is refused, and named" {
+  bad = each(F64.nan(), F64.infinity(), -F64.infinity(), 2147483647.5, -2147483648.5, -2147483649.0)
+  place = each(position(bad, 0.0), position(0.0, bad))
+  expect Plan.rotation(30.0, pivot: place) fails :bad_pivot
+  expect Plan.rotation(30.0, pivot: place, target: place) fails :bad_pivot
+  expect Plan.rotation(30.0, target: place) fails :bad_target
+  expect Plan.rotation(F64.nan(), pivot: place) fails :not_finite
+  expect "{BadMap.bad_pivot}".starts_with("the pivot isn't finite, or is beyond the range")
+  expect "{BadMap.bad_target}".starts_with("the target isn't finite, or is beyond the range")
+}
+
+test "a plan tells its pivot and target, and its words show any shifting" {
+  expect Plan.rotation(30.0).pivot == position(0.0, 0.0)
+  expect Plan.rotation(30.0).target == position(0.0, 0.0)
+
+  middle = position(1.5, 1.5)
+  plan = Plan.rotation(90.0, pivot: middle)
+  expect plan.pivot == middle and plan.target == middle
+  expect "{plan}" == "shift by (-1, -1), turn 90 degrees, shift by (2, 1)"
+  expect "{Plan.rotation(0.0, target: position(2.5, -0.25))}" == "shift by (3, 0)"
+  expect "{Plan.rotation(0.0, pivot: middle)}" == "stay in place"
+}

@@ -5,27 +5,30 @@ part of matrix
 // A bound that was worked out in the ideal's units holds of the matrix and the stated distance.
 internal proof fn bound_carries_over(
   matrix: Matrix,
+  pivot: Position,
+  target: Position,
   ideal: Ideal,
   squared: Int,
   distance: F64,
   from: Point,
   to: Point,
 ) {
-  require matrix.is_exactly(ideal), covers(distance, squared)
+  require matrix.is_exactly(ideal, pivot.spot(), target.spot()), covers(distance, squared)
   require ideal.is_near(from.stop(), to.stop(), squared)
 
-  claim matrix.is_within(distance, from, to)
+  claim matrix.is_within_about(pivot, target, distance, from, to)
 
   unit = ideal.unit.value()
-  x = ideal.x.per_x.value() * from.x + ideal.x.per_y.value() * from.y - unit * to.x
-  y = ideal.y.per_x.value() * from.x + ideal.y.per_y.value() * from.y - unit * to.y
-  exact_x = gap(matrix.xx, matrix.xy, from, to.x)
-  exact_y = gap(matrix.yx, matrix.yy, from, to.y)
+  x = ideal.x.at(from.stop()) - unit * to.x
+  y = ideal.y.at(from.stop()) - unit * to.y
+  fine = one() * one()
+  exact_x = ideal_coordinate(matrix.xx, matrix.xy, from, pivot, target.x) - to.x * fine
+  exact_y = ideal_coordinate(matrix.yx, matrix.yy, from, pivot, target.y) - to.y * fine
 
   // These are the same two gaps, in different units.
-  prove exact_x * unit == x * one()
-  prove exact_y * unit == y * one()
-  rescaled(x, y, unit, exact_x, exact_y, one(), squared, exact_value(distance))
+  prove exact_x * unit == x * fine
+  prove exact_y * unit == y * fine
+  rescaled(x, y, unit, exact_x, exact_y, fine, squared, exact_value(distance) * one())
 }
 
 proof fn rescaled(
@@ -66,7 +69,7 @@ proof fn turn_values(matrix: Matrix, quarters: Int) {
 }
 
 proof fn ideal_turns_too(matrix: Matrix, ideal: Ideal, quarters: Int) {
-  require matrix.is_exactly(ideal), matrix.is_turn(quarters)
+  require matrix.is_exactly(ideal, origin.spot(), origin.spot()), matrix.is_turn(quarters)
 
   claim ideal.is_turn(quarters)
 
@@ -101,7 +104,10 @@ internal proof fn lands_on_a_column(
 
   known_values(distance)
   turn_values(matrix, quarters)
-  both_are_zero(gap(matrix.xx, matrix.xy, from, to.x), gap(matrix.yx, matrix.yy, from, to.y))
+  both_are_zero(
+    ideal_coordinate(matrix.xx, matrix.xy, from, origin, 0.0) - to.x * (one() * one()),
+    ideal_coordinate(matrix.yx, matrix.yy, from, origin, 0.0) - to.y * (one() * one()),
+  )
 }
 
 proof fn both_are_zero(x: Int, y: Int) {

@@ -30,26 +30,32 @@ pub proof fn moves_all_back(plan: Plan, back: Plan) {
 
 proof fn stated_bound_holds(
   matrix: Matrix,
+  pivot: Position,
+  target: Position,
   ideal: Ideal,
   steps: [Step],
   squared: Int,
   distance: F64,
 ) {
-  require matrix.is_exactly(ideal), is_bound(squared, steps, ideal), covers(distance, squared)
+  require matrix.is_exactly(ideal, pivot.spot(), target.spot())
+  require is_bound(squared, steps, ideal), covers(distance, squared)
 
-  claim stays_within(distance, steps, matrix)
+  claim stays_within(distance, steps, matrix, pivot, target)
 
   prove every from: Point {
-    if destination(steps, from) is some(to) { matrix.is_within(distance, from, to) }
+    if destination(steps, from) is some(to) {
+      matrix.is_within_about(pivot, target, distance, from, to)
+    }
   } by {
     if destination(steps, from) is some(to) {
-      bound_carries_over(matrix, ideal, squared, distance, from, to)
+      bound_carries_over(matrix, pivot, target, ideal, squared, distance, from, to)
     }
   }
 }
 
 // Any other single step would misplace a neighbor of (0, 0).
 proof fn only_the_turn_is_as_good(plan: Plan, quarters: Int) {
+  require plan.pivot == origin, plan.target == origin
   require plan.matrix.is_turn(quarters), plan.distance == 0.0, plan.steps.size <= min(quarters, 1)
 
   claim is_lone_turn(plan.steps, quarters)
