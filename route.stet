@@ -67,10 +67,10 @@ fn nudge(steps: [Step], center: Spot, target: Spot) -> Integer {
 // Gives a slope the offset by which it slides this line by the nudge, give or take whole cells.
 fn about(slope: Slope, line: Integer, nudge: Integer) -> Slope? {
   // An even fraction can be halved exactly, so a shear about a corner is exactly symmetric.
-  fraction = try Fraction.of(slope.fraction + slope.fraction % 2)
-  slide = nudge.sub(scaled(line, fraction))
-  offset = slide.sub(nearest(slide).shl(places)).mul_int(scale).shr(places)
-  Slope { ..slope, fraction, offset: offset.to_int() else panic("it's at most half a cell") }
+  even = Slope { ..slope, fraction: try Fraction.of(slope.fraction + slope.fraction % 2) }
+  rest = nudge.sub(slide(even, line))
+  offset = rest.sub(nearest(rest).shl(places)).mul_int(scale).shr(places)
+  Slope { ..even, offset: offset.to_int() else panic("it's at most half a cell") }
 }
 
 // Where the steps take a center, if those that round shear about it and don't nudge it.
