@@ -18,33 +18,65 @@ fn sample_points(seed: Int) -> List<Point> {
   points + edges.flat_map(x => edges.map(y => Point { x, y }))
 }
 
-// per_x * x + per_y * y - target, rounded only at the end.
-fn gap(per_x: F64, per_y: F64, from: Point, target: i32) -> F64 {
-  sum = exactly(per_x).mul_int(from.x).add(exactly(per_y).mul_int(from.y))
-  (sum.sub(exactly(F64(target))).to_float() else panic("it's finite")).ldexp(-200)
+// The place of `to`, less the ideal position of `from`. A cell is 2^2400 of these units.
+fn exact_gaps(
+  m: Matrix,
+  from: Point,
+  to: Point,
+  pivot: Position,
+  target: Position,
+) -> (Integer, Integer) {
+  x = exactly(F64(from.x)).sub(exactly(pivot.x))
+  y = exactly(F64(from.y)).sub(exactly(pivot.y))
+  ideal_x = exactly(target.x).shl(1200).add(exactly(m.xx).mul(x)).add(exactly(m.xy).mul(y))
+  ideal_y = exactly(target.y).shl(1200).add(exactly(m.yx).mul(x)).add(exactly(m.yy).mul(y))
+  (Integer.from_int(to.x).shl(2400).sub(ideal_x), Integer.from_int(to.y).shl(2400).sub(ideal_y))
 }
 
-fn exactly(n: F64) -> Integer { Integer.from_float(n.ldexp(200)) else panic("it's finite") }
-
-fn miss(ideal: Matrix, from: Point, to: Point) -> F64 {
-  gap(ideal.xx, ideal.xy, from, to.x).hypot(gap(ideal.yx, ideal.yy, from, to.y))
+fn exactly(n: F64) -> Integer {
+  (digits, exponent) = n.frexp()
+  (Integer.from_float(digits.ldexp(53)) else panic("it's finite")).shl(exponent - 53 + 1200)
 }
 
-fn check_rules(forth: Plan, ideal: Matrix, points: [Point]) {
+fn in_cells(gap: Integer) -> F64 {
+  (gap.shr(2200).to_float() else panic("it's finite")).ldexp(-200)
+}
+
+const origin = Position { x: 0.0, y: 0.0 }
+
+fn miss(
+  ideal: Matrix,
+  from: Point,
+  to: Point,
+  pivot: Position = origin,
+  target: Position = origin,
+) -> F64 {
+  (x, y) = exact_gaps(ideal, from, to, pivot, target)
+  in_cells(x).hypot(in_cells(y))
+}
+
+fn check_rules(
+  forth: Plan,
+  ideal: Matrix,
+  points: [Point],
+  pivot: Position = origin,
+  target: Position = origin,
+) {
   back = forth.inverse()
   error = forth.max_error()
   expect back.inverse().matrix == forth.matrix and back.inverse().max_error() == error
+  expect (forth.pivot, forth.target, back.pivot, back.target) == (pivot, target, target, pivot)
   for from in points {
     to = forth.move(from) catch _ {
       // Only a cell that might land outside the range may be refused.
-      reach = max(gap(ideal.xx, ideal.xy, from, 0).abs(), gap(ideal.yx, ideal.yy, from, 0).abs())
-      expect reach + error >= F64(1 << 31)
+      (x, y) = exact_gaps(ideal, from, at(0, 0), pivot, target)
+      expect max(in_cells(x).abs(), in_cells(y).abs()) + error >= F64(1 << 31)
       continue
     }
 
-    expect miss(ideal, from, to) <= error
+    expect miss(ideal, from, to, pivot, target) <= error
     expect back.move(to) == from
-    expect miss(back.matrix, to, from) <= back.max_error()
+    expect miss(back.matrix, to, from, pivot: target, target: pivot) <= back.max_error()
   }
 }
 
@@ -111,12 +143,16 @@ fn with_narrow_band(points: [Point], plan: Plan) -> List<Point> {
   all
 }
 
+fn steep_map(edit rng: random.Rng, handedness: F64) -> Matrix {
+  xx = (rng.float() * 30.9).exp2()
+  squeeze = Matrix { xx, xy: 0.0, yx: 0.0, yy: handedness / xx }
+  before = 90.0 * F64(rng.below(4)) + 90.0 * (-rng.float() * 60.0).exp2()
+  product(Matrix.rotation(rng.float() * 360.0), product(squeeze, Matrix.rotation(before)))
+}
+
 test "a map keeps the rules however steep it is, or near to an axis" (seed: u32) {
   var rng = random.new(seed)
-  xx = (rng.float() * 30.9).exp2()
-  var ideal = Matrix { xx, xy: 0.0, yx: 0.0, yy: each(1.0, -1.0) / xx }
-  before = 90.0 * F64(rng.below(4)) + 90.0 * (-rng.float() * 60.0).exp2()
-  ideal = product(Matrix.rotation(rng.float() * 360.0), product(ideal, Matrix.rotation(before)))
+  ideal = steep_map(edit rng, each(1.0, -1.0))
 
   // Rounding in those products changes the area of some of the steepest, which have no plan.
   plan = Plan.of(ideal) catch :changes_area(_) { return }
@@ -126,16 +162,21 @@ test "a map keeps the rules however steep it is, or near to an axis" (seed: u32)
 // Whole shears of up to this many bits are multiplied together for as long as the entries fit.
 type SlopeBits = Int where 1 <= it <= 31
 
-test "a matrix of whole numbers is exact, up to the largest" (bits: SlopeBits, seed: u32) {
-  var rng = random.new(seed), xx = each(1, -1), xy = 0, yx = 0, yy = 1
-  for _ in 0..100 {
+fn whole_map(edit rng: random.Rng, handedness: Int, bits: SlopeBits, shears: Size = 100) -> Matrix {
+  var xx = handedness, xy = 0, yx = 0, yy = 1
+  for _ in 0..shears {
     slope = rng.below((2 << bits) + 1) - (1 << bits)
     (next_x, next_y) = (yx + slope * xx, yy + slope * xy)
     if max(next_x.abs(), next_y.abs()) > i32.max_value() { continue }
     (xx, xy, yx, yy) = (next_x, next_y, -xx, -xy)
   }
 
-  ideal = Matrix { xx: F64(xx), xy: F64(xy), yx: F64(yx), yy: F64(yy) }
+  Matrix { xx: F64(xx), xy: F64(xy), yx: F64(yx), yy: F64(yy) }
+}
+
+test "a matrix of whole numbers is exact, up to the largest" (bits: SlopeBits, seed: u32) {
+  var rng = random.new(seed)
+  ideal = whole_map(edit rng, each(1, -1), bits)
   plan = Plan.of(ideal)
   expect plan.max_error() == 0.0 and plan.inverse().max_error() == 0.0
   check_rules(plan, ideal, with_narrow_band(sample_points(seed), plan))
@@ -488,4 +529,207 @@ test "a plan tells its pivot and target, and its words show any shifting" {
   expect "{plan}" == "shift by (-1, -1), turn 90 degrees, shift by (2, 1)"
   expect "{Plan.rotation(0.0, target: position(2.5, -0.25))}" == "shift by (3, 0)"
   expect "{Plan.rotation(0.0, pivot: middle)}" == "stay in place"
+}
+
+// Centers, corners, fractions of few bits or many, and ones a hair from a whole or a half.
+fn some_coordinate(edit rng: random.Rng, reach: Int) -> F64 {
+  whole =
+    F64([0, rng.below(20) - 10, rng.below(2 * reach) - reach, -reach, reach - 2][rng.below(5)])
+  hair = F64(rng.below(2) * 2 - 1).ldexp(-1 - rng.below([60, 1074][rng.below(2)]))
+  fraction = [0.0, 0.5, F64(rng.below(8)) / 8.0, rng.float(), 0.5 + hair][rng.below(5)]
+  if rng.below(8) == 0 { hair } else { whole + fraction }
+}
+
+fn some_position(edit rng: random.Rng, reach: Int = 1 << 31) -> Position {
+  position(some_coordinate(edit rng, reach), some_coordinate(edit rng, reach))
+}
+
+// Any angle, or one that's near enough to a quarter turn for some of its slopes to be whole.
+fn some_angle(edit rng: random.Rng) -> F64 {
+  if rng.below(2) == 0 { return rng.float() * 360.0 }
+  90.0 * F64(rng.below(4)) + (rng.float() - 0.5).ldexp(-rng.below(45))
+}
+
+fn some_map(edit rng: random.Rng) -> Matrix {
+  match rng.below(4) {
+    0 => Matrix.rotation(some_angle(edit rng))
+    1 => sheared(List.filled_by(rng.below(4), _ => rng.below(25) - 12))
+    2 => whole_map(edit rng, rng.below(2) * 2 - 1, 1 + rng.below(31), shears: rng.below(20))
+    else => steep_map(edit rng, F64(rng.below(2) * 2 - 1))
+  }
+}
+
+test "a map keeps the rules for any pivot and target" (seed: u32) {
+  var rng = random.new(seed)
+  (ideal, pivot, target) = (some_map(edit rng), some_position(edit rng), some_position(edit rng))
+  plan = Plan.of(ideal, pivot, target) catch :changes_area(_) { return }
+  check_rules(plan, ideal, with_narrow_band(sample_points(seed), plan), pivot, target)
+}
+
+test "the steepest maps keep them from one end of the range to the other" {
+  size = each(2147483647.0, 2147483646.5)
+  ideal = each(
+    Matrix { xx: size, xy: 0.0, yx: 0.0, yy: 1.0 / size },
+    Matrix { xx: size, xy: size, yx: 0.0, yy: 1.0 / size },
+    Matrix { xx: size, xy: 1.0 / size, yx: -size, yy: 0.0 },
+    Matrix { xx: 1.0, xy: 0.0, yx: size, yy: -1.0 },
+  )
+
+  ends = [position(-2147483648.0, 2147483647.0), position(2147483646.5, -2147483647.75)]
+  (pivot, target) = (ends[each(0, 1)], ends[each(0, 1)])
+  plan = Plan.of(ideal, pivot, target)
+  check_rules(plan, ideal, with_narrow_band(sample_points(1), plan), pivot, target)
+}
+
+test "a rotation states under 1.12 if its pivot and target are within a million" (seed: u32) {
+  var rng = random.new(seed)
+  for _ in 0..10 {
+    (pivot, target) = (some_position(edit rng, 1_000_000), some_position(edit rng, 1_000_000))
+    expect Plan.rotation(some_angle(edit rng), pivot, target).max_error() < 1.12
+  }
+}
+
+// Shears that round absorb the fractions. With none, those add up to a half cell each way.
+test "fractions add no more to a map's distance than they would to a whole one's" (
+  slopes: [Fourths; 3],
+  seed: u32,
+) {
+  var rng = random.new(seed)
+  stated = Plan.of(sheared(slopes)).max_error()
+  plan = Plan.of(sheared(slopes), some_position(edit rng, 10), some_position(edit rng, 10))
+  expect plan.max_error() < stated.hypot(if stated == 0.0 { 0.7071 } else { 0.5 }) + 0.0002
+}
+
+// The squeeze's shear slides along (2, 1), and the other's along (1, 0).
+test "one shear that rounds leaves only the miss across it" {
+  squeeze = Matrix { xx: 2.0, xy: 0.0, yx: 0.0, yy: 0.5 }
+  expect Plan.of(squeeze, target: position(0.5, 0.25)).max_error() == 1.1181
+  shear = Matrix { xx: 1.0, xy: 0.3, yx: 0.0, yy: 1.0 }
+  expect Plan.of(shear, target: position(0.4, 0.0)).max_error() == 0.5001
+  expect Plan.of(shear, target: position(0.4, 0.25)).max_error() == 0.5591
+}
+
+test "a whole matrix takes every cell to the nearest place, and states the miss" (seed: u32) {
+  var rng = random.new(seed)
+  ideal = each(
+    Matrix.rotation(90.0 * F64(rng.below(4))),
+    whole_map(edit rng, rng.below(2) * 2 - 1, 1 + rng.below(31), shears: rng.below(20)),
+  )
+
+  (pivot, target) = (some_position(edit rng), some_position(edit rng))
+  plan = Plan.of(ideal, pivot, target)
+  half = Integer.from_int(1).shl(2399)
+  for from in with_narrow_band(sample_points(seed), plan) {
+    to = plan.move(from) catch _ { continue }
+    (x, y) = exact_gaps(ideal, from, to, pivot, target)
+    expect [x, y].all(gap => gap.compare(half.neg()) > 0 and gap.compare(half) <= 0)
+    expect (plan.max_error() == 0.0) == (x.is_zero() and y.is_zero())
+    expect 0.0 <= plan.max_error() - in_cells(x).hypot(in_cells(y)) <= 0.00011
+  }
+}
+
+test "the last bit of a pivot decides which way a half goes" {
+  half = position(0.5, 0.5)
+  expect Plan.rotation(0.0, position(5e-324, -5e-324), half).move(at(0, 0)) == at(0, 1)
+  expect Plan.rotation(0.0, position(5e-324, 0.0), origin).max_error() == 0.0001
+}
+
+test "the inverse restores a cell, though that takes a half to the lesser coordinate" {
+  plan = Plan.rotation(0.0, target: position(0.5, 0.0))
+  expect plan.move(at(0, 0)) == at(1, 0) and plan.inverse().move(at(1, 0)) == at(0, 0)
+  expect plan.inverse().max_error() == 0.5001
+}
+
+fn moved_by(place: Position, by: Point) -> Position {
+  position(place.x + F64(by.x), place.y + F64(by.y))
+}
+
+// A place plus a whole amount, or none if that isn't a Point.
+fn plus(place: Point, by: Point) -> Point? {
+  at(try i32.of(Int(place.x) + by.x), try i32.of(Int(place.y) + by.y))
+}
+
+fn landing(plan: Plan, from: Point) -> Point? {
+  plan.move(from) catch _ { none }
+}
+
+// Lengths of up to 4 cells, in units of 2^-18, stay exact wherever they're moved to.
+type Short = Int where 0 <= it < 1 << 20
+
+test "a sprite comes out the same wherever it sits or lands" (
+  lengths: [Short; 4],
+  by: Point,
+  seed: u32,
+) {
+  var rng = random.new(seed)
+  matrix = some_map(edit rng)
+
+  // They're on the other side of 0 from `by`, so that they stay in range.
+  [a, b, c, d] = lengths.map(n => F64(n).ldexp(-18)) else panic("there are four")
+  (x_side, y_side) = (-F64(by.x.sign()), -F64(by.y.sign()))
+  (pivot, target) = (position(a * x_side, b * y_side), position(c * x_side, d * y_side))
+
+  plan = Plan.of(matrix, pivot, target) catch :changes_area(_) { return }
+  elsewhere = Plan.of(matrix, moved_by(pivot, by), target)
+  farther = Plan.of(matrix, pivot, moved_by(target, by))
+  for from in with_narrow_band(sample_points(seed), plan) {
+    if plus(from, by) is some(there) { expect landing(elsewhere, there) == landing(plan, from) }
+    if landing(plan, from) is some(to) { expect landing(farther, from) == plus(to, by) }
+  }
+}
+
+test "between two centers, a map takes the steps that it does about (0, 0)" (by: Point, seed: u32) {
+  var rng = random.new(seed)
+  matrix = some_map(edit rng)
+  plain = Plan.of(matrix) catch :changes_area(_) { return }
+  plan = Plan.of(matrix, pivot: moved_by(origin, by), target: origin)
+  for from in with_narrow_band(sample_points(seed), plain) {
+    if plus(from, by) is some(there) { expect landing(plan, there) == landing(plain, from) }
+  }
+}
+
+fn check_symmetry(degrees: F64, start: Point, end: Point, is_corner: Bool, points: [Point]) {
+  extra = Int(is_corner)
+  fractions = position(F64(extra) / 2.0, F64(extra) / 2.0)
+  plan = Plan.rotation(degrees, moved_by(fractions, start), moved_by(fractions, end))
+  for from in points {
+    opposite = reflected(from, start, extra) else continue
+    to = landing(plan, from) else continue
+    expect landing(plan, opposite) == reflected(to, end, extra)
+  }
+}
+
+// The place that's opposite about this cell's center, or about its corner if extra is 1.
+fn reflected(place: Point, cell: Point, extra: Int) -> Point? {
+  at(try i32.of(extra + 2 * Int(cell.x) - place.x), try i32.of(extra + 2 * Int(cell.y) - place.y))
+}
+
+test "a rotation between two centers or two corners is symmetric" (
+  places: [i16; 4],
+  is_corner: Bool,
+  seed: u32,
+) {
+  var rng = random.new(seed)
+  (start, end) = (at(places[0], places[1]), at(places[2], places[3]))
+  check_symmetry(some_angle(edit rng), start, end, is_corner, sample_points(seed))
+}
+
+// These have slopes that are whole or halves, so some slides would be exactly half a cell.
+test "so is one whose slopes are simple" {
+  simple = each(30.0, 60.0, F64(0.6).asin().to_degrees(), 1e-4, 1e-6, 1e-8, 1e-10, 0.0)
+  degrees = each(1.0, -1.0) * simple + each(0.0, 90.0, 180.0, 270.0)
+  block = List.filled_by(256, i => at(i32(i % 16 - 12), i32(i / 16 - 5)))
+  check_symmetry(degrees, at(-4, 3), at(100, -7), each(true, false), block)
+}
+
+test "sets, maps and grids move about a pivot as their places do" (seed: u32) {
+  var rng = random.new(seed)
+  (pivot, target) = (some_position(edit rng, 1000), some_position(edit rng, 1000))
+  plan = Plan.rotation(some_angle(edit rng), pivot, target)
+  places = List.filled_by(30, i => at(i32(i % 6), i32(i / 6)))
+  cells = plan.move_cells(Map.of(places, place => (place, place)))
+  grid = Grid.of(places, width: 6).moved_by(plan)
+  expect cells.size == 30 and plan.move_points(Set.of(places)).keys() == cells.keys()
+  for to, from in cells { expect plan.move(from) == to and grid.get(to) == from }
+  expect grid.moved_by(plan.inverse()).values(background: at(-1, -1)) == places
 }
