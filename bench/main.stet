@@ -1,7 +1,7 @@
 // Times planning, and a round trip of a large picture and a large map. Its argument is the length
 // of the picture's side.
 
-import ../rotations { Grid, Matrix, Plan, Point }
+import ../rotations { Grid, Matrix, Plan, Point, Position }
 
 fn timed<T, E>(name: Str, work: fn() -> T fails E) -> T fails E {
   start = Clock.monotonic()
@@ -16,6 +16,11 @@ fn main() -> u8 {
     List.filled_by(1000, i => Plan.rotation(F64(i) * 0.37))
   })
 
+  hinge = Position { x: 3.1, y: 12.5 }
+  _ = timed("1,000 of them about a pivot", () => {
+    List.filled_by(1000, i => Plan.rotation(F64(i) * 0.37, pivot: hinge))
+  })
+
   fibonacci = Matrix { xx: 1836311903.0, xy: 1134903170.0, yx: 1134903170.0, yy: 701408733.0 }
   _ = timed("a plan for a very skewed matrix", () => Plan.of(fibonacci))
 
@@ -25,6 +30,13 @@ fn main() -> u8 {
   picture = Grid.of(pixels, width: side)
   turned = timed("rotating {side} by {side} pixels", () => picture.moved_by(forth))
   restored = timed("rotating them back", () => turned.moved_by(back))
+
+  spin = Plan.rotation(30.0, pivot: picture.frame.middle())
+  spun = timed("rotating them about their middle", () => picture.moved_by(spin))
+  if spun.moved_by(spin.inverse()).values(background: 0) != pixels {
+    Log.line("the cells didn't come back about their middle")
+    return 1
+  }
 
   labels = Map.of(
     List.filled_by(1_000_000, i => i),
