@@ -163,8 +163,6 @@ internal fn Matrix.ideal_about(self, pivot: Spot, target: Spot) -> Ideal {
   claim @is_exactly(result, pivot, target)
 
   ideal = @ideal()
-  if pivot.is_zero() and target.is_zero() { return ideal }
-
   x = ideal.unit.mul(target.x).sub(ideal.x.per_x.mul(pivot.x)).sub(ideal.x.per_y.mul(pivot.y))
   y = ideal.unit.mul(target.y).sub(ideal.y.per_x.mul(pivot.x)).sub(ideal.y.per_y.mul(pivot.y))
 

@@ -145,7 +145,8 @@ fn measured(
     }
   }
 
-  ideal = matrix.ideal_about(pivot.spot(), target.spot())
+  is_plain = pivot == origin and target == origin
+  ideal = if is_plain { matrix.ideal() } else { matrix.ideal_about(pivot.spot(), target.spot()) }
   squared = squared_error(steps, ideal)
   distance = stated_distance(squared)
   proof stated_bound_holds(matrix, pivot, target, ideal, steps, squared.value(), distance)

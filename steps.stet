@@ -13,8 +13,9 @@ pub type Wide = Int where it > Int.min_value()
 pub const scale = 1 << 62
 
 // How far a shear slides each row or column past the one before: whole + fraction / scale cells.
-// They all slide by offset / scale more, before that's rounded.
+// If it has to round, they may all slide by offset / scale more.
 pub data Slope { whole: Wide, fraction: Fraction, offset: Fraction = 0 }
+  where fraction != 0 or offset == 0
 
 pub type Fraction = Int where -scale < it < scale
 
@@ -33,11 +34,13 @@ pub fn Slope.negated(self) -> Slope {
 
 pub fn Slope.float(self) -> F64 { F64(@whole) + F64(@fraction) / F64(scale) }
 
-// How many cells the row or column with this number slides. Halves round away from zero, so that
-// the opposite slope slides it back by exactly as much.
+// How many cells the row or column with this number slides. A half rounds the way that the
+// fraction slides it, so that the opposite slope slides it back by exactly as much. With no offset,
+// that's away from zero.
 fn Slope.slide(self, line: Wide) -> i128 {
-  part = i128(@fraction) * line + @offset
-  i128(@whole) * line + ((part + scale / 2 - Int(part < 0)) >> 62)
+  // Taking the sign from the factors is faster than waiting for their product.
+  bias: Int = @offset + scale / 2 - Int((@fraction ^ line) < 0)
+  i128(@whole) * line + ((i128(@fraction) * line + bias) >> 62)
 }
 
 // Returns none if the cell would leave the range of a Stop.
@@ -77,11 +80,7 @@ pub fn Step.max_rounding(self) -> Int {
 
   match self {
     :turn(_) | :mirror | :shift(_) => 0
-    :slide_rows(slope) | :slide_columns(slope) => if slope.fraction == 0 and slope.offset == 0 {
-      0
-    } else {
-      scale / 2
-    }
+    :slide_rows(slope) | :slide_columns(slope) => if slope.fraction == 0 { 0 } else { scale / 2 }
   }
 }
 

@@ -22,6 +22,12 @@ test "an offset is added to each slide before it's rounded" {
   expect move([:slide_columns(slope)], at(i32(line), 10)) == at(i32(line), i32(10 + slide))
 }
 
+test "the opposite slope takes back a slide of exactly half a cell" {
+  slope = Slope { whole: 0, fraction: each(1, -1) * scale / 2, offset: each(-1, 0, 1) * scale / 2 }
+  from = at(0, i32(each(-3..=3)))
+  expect move([:slide_rows(slope), :slide_rows(slope.negated())], from) == from
+}
+
 test "a shift moves every cell alike, and never wraps around" {
   expect move([:shift(Stop { x: 5, y: -7 })], at(3, 1)) == at(8, -6)
   expect move([:shift(Stop { x: 0, y: 1 })], at(0, i32.max_value())) is none
