@@ -2,7 +2,7 @@
 // steps can be undone, and bound.stet measures what they really do.
 
 import ./matrix { Matrix }
-import ./steps { Fraction, Slope, Step, Wide, is_lone_turn, scale }
+import ./steps { Fraction, Slope, Step, Wide, has_no_shift, is_lone_turn, scale }
 
 // A slope this close to a whole number is taken for it, since a whole slope never rounds. Across
 // the range of a Point, the difference adds up to about 0.002 of a cell.
@@ -20,6 +20,7 @@ const level = Slope { whole: 0, fraction: 0 }
 // Returns at least one factoring, if the matrix has no problem. Its steps are in the order that a
 // cell takes them.
 pub fn factorings(matrix: Matrix) -> List<List<Step>> {
+  claim every steps in result { has_no_shift(steps) }
   claim every quarters in 0..4 {
     if matrix.is_turn(quarters) { has_lone_turn(result, quarters) }
   }
@@ -33,6 +34,7 @@ pub fn factorings(matrix: Matrix) -> List<List<Step>> {
   // Each stage competes, because straightening also magnifies the noise in the matrix's floats.
   var found = List<List<Step>>()
   loop {
+    invariant has_no_shift(start) and every steps in found { has_no_shift(steps) }
     invariant every quarters in 0..4 {
       if matrix.is_turn(quarters) {
         has_lone_turn(found, quarters) or (start.is_empty() and rest.is_turn(quarters))
@@ -145,6 +147,7 @@ fn followed_by(steps: [Step], shear: Step) -> List<Step> {
 
 // The ways to make a matrix without straightening it any further.
 fn endings(matrix: Matrix) -> List<List<Step>> {
+  claim every steps in result { has_no_shift(steps) }
   claim every quarters in 0..4 {
     if matrix.is_turn(quarters) { has_lone_turn(result, quarters) }
   }
@@ -162,6 +165,7 @@ fn endings(matrix: Matrix) -> List<List<Step>> {
 // Three shears, beginning with either rows or columns, and then each of the four turns. A slope
 // that's within `noise` of a whole number is taken for it.
 fn shears_and_turn(matrix: Matrix, noise: F64) -> List<List<Step>> {
+  claim every steps in result { has_no_shift(steps) }
   claim every quarters in 0..4 {
     if matrix.is_turn(quarters) { has_lone_turn(result, quarters) }
   }

@@ -2,7 +2,7 @@
 
 part proofs/matrix
 
-import big { Integer }
+import big { Integer, power }
 import ./bound { Form, Ideal, precision }
 import ./distance { covers }
 import ./exact {
@@ -163,16 +163,35 @@ internal fn Matrix.ideal_about(self, pivot: Spot, target: Spot) -> Ideal {
   claim @is_exactly(result, pivot, target)
 
   ideal = @ideal()
-  x = ideal.unit.mul(target.x).sub(ideal.x.per_x.mul(pivot.x)).sub(ideal.x.per_y.mul(pivot.y))
-  y = ideal.unit.mul(target.y).sub(ideal.y.per_x.mul(pivot.x)).sub(ideal.y.per_y.mul(pivot.y))
+  x = offset_for(ideal.x, ideal.unit, pivot, target.x)
+  y = offset_for(ideal.y, ideal.unit, pivot, target.y)
 
   // The unit only gets as much finer as these offsets need, which keeps the arithmetic short.
   finer = max(places_in(x), places_in(y))
-  Ideal {
+  about = Ideal {
     x: with_offset(ideal.x, x, finer),
     y: with_offset(ideal.y, y, finer),
     unit: ideal.unit.shl(finer),
   }
+
+  proof {
+    ratio_is_kept(@xx, ideal.x.per_x, ideal.unit, about.x.per_x, about.unit, power(2, finer))
+    ratio_is_kept(@xy, ideal.x.per_y, ideal.unit, about.x.per_y, about.unit, power(2, finer))
+    ratio_is_kept(@yx, ideal.y.per_x, ideal.unit, about.y.per_x, about.unit, power(2, finer))
+    ratio_is_kept(@yy, ideal.y.per_y, ideal.unit, about.y.per_y, about.unit, power(2, finer))
+  }
+
+  about
+}
+
+// The offset by which a form would take the pivot to the target, times one().
+fn offset_for(form: Form, unit: Integer, pivot: Spot, target: Integer) -> Integer {
+  claim result.value()
+    == unit.value() * target.value()
+      - form.per_x.value() * pivot.x.value()
+      - form.per_y.value() * pivot.y.value()
+
+  unit.mul(target).sub(form.per_x.mul(pivot.x)).sub(form.per_y.mul(pivot.y))
 }
 
 type Places = Int where 0 <= it <= places
@@ -184,6 +203,11 @@ fn places_in(count: Integer) -> Places {
 }
 
 fn with_offset(form: Form, count: Integer, finer: Places) -> Form {
+  claim result.per_x.value() == form.per_x.value() * power(2, finer)
+  claim result.per_y.value() == form.per_y.value() * power(2, finer)
+  claim result.offset.value() * one() == count.value() * power(2, finer)
+
+  proof powers_add(places - finer, finer)
   offset = count.shr(places - finer)
   if offset.shl(places - finer).compare(count) != 0 { panic("only zeros are dropped") }
   Form { per_x: form.per_x.shl(finer), per_y: form.per_y.shl(finer), offset }

@@ -6,11 +6,11 @@ import ./bound { Ideal, is_bound, squared_error }
 import ./distance { covers, stated_distance }
 import ./factor { factorings }
 import ./matrix { BadMap, Matrix, bound_carries_over, is_turn_by, lands_on_a_column }
-import ./position { Position, Spot, origin }
+import ./position { Position, Spot, origin, origin_has_no_parts }
 import ./route { Route, aimed }
 import ./steps {
-  Point, Slope, Step, Stop, are_inverses, destination, inverse, inverse_restores, is_lone_turn,
-  move, never_collide, scale,
+  Point, Slope, Step, Stop, are_inverses, destination, has_no_shift, inverse, inverse_restores,
+  is_lone_turn, move, never_collide, scale,
 }
 
 // A way to move every cell of the grid to a place of its own, near its ideal position, which is
@@ -43,7 +43,7 @@ pub fn Plan.rotation(degrees: F64, pivot: Position = origin, target: Position? =
 
   claim if succeeds { result.is_best() }
   claim every quarters in 0..4 {
-    if is_turn_by(degrees, quarters) and pivot == origin and (target else pivot) == origin {
+    if is_turn_by(degrees, quarters) and pivot.is_origin() and (target else pivot).is_origin() {
       succeeds and result.is_turn(quarters)
     }
   }
@@ -59,15 +59,16 @@ pub fn Plan.of(matrix: Matrix, pivot: Position = origin, target: Position? = non
   claim if succeeds { result.is_for(matrix, pivot, target else pivot) }
   claim if succeeds { result.is_best() }
   claim every quarters in 0..4 {
-    if matrix.is_turn(quarters) and pivot == origin and (target else pivot) == origin {
+    if matrix.is_turn(quarters) and pivot.is_origin() and (target else pivot).is_origin() {
       succeeds and result.is_turn(quarters)
     }
   }
 
   landing = target else pivot
   if problem(matrix, pivot, landing) is some(reason) { fail reason }
-  if pivot == origin and landing == origin {
-    return Plan { ..about_origin(matrix), pivot, target: landing }
+  if pivot.is_origin() and landing.is_origin() {
+    proof origin_has_no_parts()
+    return about_origin(matrix)
   }
 
   // The whole parts only add shifts, so a sprite comes out the same wherever it sits.
@@ -87,7 +88,7 @@ fn problem(matrix: Matrix, pivot: Position, target: Position) -> BadMap? {
 fn about_origin(matrix: Matrix) -> Plan {
   proved require matrix.is_finite()
 
-  claim result.is_for(matrix, origin, origin) and result.is_best()
+  claim result.is_for(matrix, origin, origin) and result.is_best_about_origin()
   claim every quarters in 0..4 {
     if matrix.is_turn(quarters) { result.is_turn(quarters) }
   }
@@ -109,20 +110,43 @@ fn about_origin(matrix: Matrix) -> Plan {
 fn best_route(matrix: Matrix, pivot: Spot, target: Spot) -> Route {
   proved require matrix.is_finite()
 
+  claim if pivot.is_zero() and target.is_zero() {
+    result.steps == about_origin(matrix).steps and result.shift == Stop { x: 0, y: 0 }
+  } else if matrix.is_whole() {
+    aimed(about_origin(matrix).steps, pivot, target) == result
+  } else {
+    is_least(result, routes(matrix, pivot, target), matrix.ideal_about(pivot, target))
+  }
+
   if pivot.is_zero() and target.is_zero() {
     return Route { steps: about_origin(matrix).steps, shift: Stop { x: 0, y: 0 } }
   }
 
   // A whole matrix keeps its exact steps, so that every cell goes to the nearest place.
-  choices = if matrix.is_whole() { [about_origin(matrix).steps] } else { factorings(matrix) }
-  routes = choices.filter_map(steps => aimed(steps, pivot, target))
-  ideal = matrix.ideal_about(pivot, target)
-  routes.min_by(route => rank(route, ideal))
-    else panic("steps that follow the matrix leave the pivot within a short shift of the target")
+  if matrix.is_whole() {
+    return aimed(about_origin(matrix).steps, pivot, target) else panic("the entries fit in 32 bits")
+  }
+
+  least(routes(matrix, pivot, target), matrix.ideal_about(pivot, target))
 }
 
-// The distance that a route would state, and how many steps it takes.
+fn routes(matrix: Matrix, pivot: Spot, target: Spot) -> List<Route> {
+  factorings(matrix).filter_map(steps => aimed(steps, pivot, target))
+}
+
+// The route that would state the smallest distance, and of those the one with the fewest steps.
+fn least(routes: [Route], ideal: Ideal) -> Route {
+  claim is_least(result, routes, ideal)
+
+  ranked = routes.map(route => (rank(route, ideal), route))
+  best =
+    ranked.min_by(entry => entry.0) else panic("the best steps leave the pivot near the target")
+  best.1
+}
+
 fn rank(route: Route, ideal: Ideal) -> (F64, Int) {
+  claim result.0.is_finite()
+
   steps = route.between(Point { x: 0, y: 0 }, Point { x: 0, y: 0 })
   (stated_distance(squared_error(steps, ideal)), steps.size)
 }
@@ -136,21 +160,34 @@ fn measured(
   require matrix.is_finite()
 
   claim result.is_for(matrix, pivot, target) and result.steps == old steps
+  claim result.distance
+    == stated_distance(squared_error(old steps, ideal_for(matrix, pivot, target)))
   claim every quarters in 0..4 {
     if matrix.is_turn(quarters)
         and is_lone_turn(old steps, quarters)
-        and pivot == origin
-        and target == origin {
+        and pivot.is_origin()
+        and target.is_origin() {
       result.distance == 0.0
     }
   }
 
-  is_plain = pivot == origin and target == origin
-  ideal = if is_plain { matrix.ideal() } else { matrix.ideal_about(pivot.spot(), target.spot()) }
+  ideal = ideal_for(matrix, pivot, target)
   squared = squared_error(steps, ideal)
   distance = stated_distance(squared)
   proof stated_bound_holds(matrix, pivot, target, ideal, steps, squared.value(), distance)
   Plan { matrix, pivot, target, steps, distance }
+}
+
+fn ideal_for(matrix: Matrix, pivot: Position, target: Position) -> Ideal {
+  claim matrix.is_exactly(result, pivot.spot(), target.spot())
+  claim every quarters in 0..4 {
+    if matrix.is_turn(quarters) and pivot.is_origin() and target.is_origin() {
+      result.is_turn(quarters)
+    }
+  }
+
+  if pivot.is_origin() and target.is_origin() { return matrix.ideal() }
+  matrix.ideal_about(pivot.spot(), target.spot())
 }
 
 // The plan that puts every cell back exactly, with the pivot and target swapped. Planning the
@@ -290,20 +327,44 @@ pub spec fn Plan.is_turn(self, quarters: Int) -> Bool {
   @matrix.is_turn(quarters)
     and is_lone_turn(@steps, quarters)
     and @distance == 0.0
-    and @pivot == origin
-    and @target == origin
+    and @pivot.is_origin()
+    and @target.is_origin()
 }
 
 spec fn Plan.is_for(self, matrix: Matrix, pivot: Position, target: Position) -> Bool {
   identical(@matrix, matrix) and identical(@pivot, pivot) and identical(@target, target)
 }
 
+// Whether its steps are the best route for the fractions of its pivot and target, between shifts
+// for their whole parts, and it states what those steps are measured at.
+pub spec fn Plan.is_best(self) -> Bool {
+  opaque
+
+  (start, pivot) = @pivot.split()
+  (end, target) = @target.split()
+  @steps == route_for(@matrix, pivot, target).between(start, end)
+    and @distance == stated_distance(squared_error(@steps, ideal_for(@matrix, @pivot, @target)))
+}
+
+// A plan about (0, 0) never calls best_route, so this spells out what that would return.
+spec fn route_for(matrix: Matrix, pivot: Spot, target: Spot) -> Route {
+  if pivot.is_zero() and target.is_zero() {
+    Route { steps: about_origin(matrix).steps, shift: Stop { x: 0, y: 0 } }
+  } else {
+    best_route(matrix, pivot, target)
+  }
+}
+
 // Whether it's one of its matrix's factorings, and none states a smaller distance, or the same one
 // in fewer steps.
-spec fn Plan.is_best(self) -> Bool {
+spec fn Plan.is_best_about_origin(self) -> Bool {
   factorings(@matrix).has(@steps)
     and identical(self, measured(@matrix, @steps))
     and every steps in factorings(@matrix) { not measured(@matrix, steps).beats(self) }
+}
+
+spec fn is_least(best: Route, routes: [Route], ideal: Ideal) -> Bool {
+  routes.has(best) and every route in routes { not (rank(route, ideal) < rank(best, ideal)) }
 }
 
 spec fn Plan.beats(self, other: Plan) -> Bool {

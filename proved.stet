@@ -5,7 +5,7 @@
 import ./grid { Grid, every_position_has_a_place, inner_frames_are_smaller }
 import ./matrix { is_turn_by }
 import ./plan { Plan, keeps_apart, moves_all_back, moves_back }
-import ./steps { Point }
+import ./steps { Point, Stop }
 
 pub fn cells_never_land_together(plan: Plan, a: Point, b: Point) -> Bool {
   claim result
@@ -27,8 +27,8 @@ pub fn the_inverse_restores_a_cell(plan: Plan, from: Point) -> Bool {
   back.move(to) == from
 }
 
-// Every multiple of 90 degrees has a plan that states no error, and so does its inverse. A cell
-// lands exactly where it should, and is refused only if that place isn't a Point.
+// About (0, 0), every multiple of 90 degrees has a plan that states no error, and so does its
+// inverse. A cell lands exactly where it should, and is refused only if that place isn't a Point.
 pub fn quarter_turns_have_no_error(degrees: F64, quarters: Int, from: Point) -> Bool {
   proved require is_turn_by(degrees, quarters)
 
@@ -42,6 +42,8 @@ pub fn quarter_turns_have_no_error(degrees: F64, quarters: Int, from: Point) -> 
   }
 
   plan = Plan.rotation(degrees)
+  prove plan.is_turn(quarters)
+  prove plan.destination(from) == Stop { x, y }.point() by { cases quarters }
   if plan.max_error() != 0.0 or plan.inverse().max_error() != 0.0 { return false }
   to = plan.move(from) catch _ { return i32.of(x) is none or i32.of(y) is none }
   to.x == x and to.y == y

@@ -84,8 +84,8 @@ fn carried(center: Spot, steps: [Step]) -> Spot {
 }
 
 // Where a step takes a spot, without rounding it to a cell.
-fn after(spot: Spot, step: Step) -> Spot {
-  Spot { x, y } = spot
+fn after(take spot: Spot, step: Step) -> Spot {
+  Spot { x, y } = take spot
   match step {
     :turn(1) => Spot { x: y.neg(), y: x }
     :turn(2) => Spot { x: x.neg(), y: y.neg() }

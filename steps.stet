@@ -148,6 +148,10 @@ pub spec fn is_lone_turn(steps: [Step], quarters: Int) -> Bool {
   }
 }
 
+pub spec fn has_no_shift(steps: [Step]) -> Bool {
+  every step in steps { step is not :shift(_) }
+}
+
 pub spec fn are_inverses(forth: [Step], back: [Step]) -> Bool {
   back.size == forth.size
     and every i in 0..forth.size { back[forth.size - 1 - i] == forth[i].inverse() }
@@ -171,7 +175,19 @@ pub proof fn never_collide(steps: [Step], a: Point, b: Point) {
 
 proof fn step_is_undone(step: Step, from: Stop) {
   claim if step.move(from) is some(to) { step.inverse().move(to) == from }
+
+  if step is :slide_rows(slope) { slides_back(slope, from.y) }
+  if step is :slide_columns(slope) { slides_back(slope, from.x) }
 }
+
+proof fn slides_back(slope: Slope, line: Wide) {
+  claim slope.negated().slide(line) == -slope.slide(line)
+
+  signs_differ(slope.fraction, line)
+  signs_differ(-slope.fraction, line)
+}
+
+proof fn signs_differ(a: Wide, b: Wide) { claim ((a ^ b) < 0) == ((a < 0) != (b < 0)) }
 
 proof fn stay_apart(steps: [Step], a: Stop, b: Stop) {
   require last_stop(steps, a) is not none, last_stop(steps, a) == last_stop(steps, b)

@@ -52,22 +52,6 @@ proof fn rescaled(
   prove (new_x * new_x + new_y * new_y) * (unit * unit) <= distance * distance * (unit * unit)
 }
 
-proof fn turn_values(matrix: Matrix, quarters: Int) {
-  claim if matrix.is_turn(quarters) {
-    cos = if quarters == 0 { one() } else if quarters == 2 { -one() } else { 0 }
-    sin = if quarters == 1 { one() } else if quarters == 3 { -one() } else { 0 }
-    exact_value(matrix.xx) == cos
-      and exact_value(matrix.xy) == -sin
-      and exact_value(matrix.yx) == sin
-      and exact_value(matrix.yy) == cos
-  }
-
-  known_values(matrix.xx)  // cos
-  known_values(matrix.xy)  // -sin
-  known_values(matrix.yx)  // sin
-  known_values(matrix.yy)  // cos
-}
-
 proof fn ideal_turns_too(matrix: Matrix, ideal: Ideal, quarters: Int) {
   require matrix.is_exactly(ideal, origin.spot(), origin.spot()), matrix.is_turn(quarters)
 
@@ -103,15 +87,45 @@ internal proof fn lands_on_a_column(
   claim if from == (Point { x: 0, y: 1 }) { F64(to.x) == matrix.xy and F64(to.y) == matrix.yy }
 
   known_values(distance)
-  turn_values(matrix, quarters)
-  both_are_zero(
-    ideal_coordinate(matrix.xx, matrix.xy, from, origin, 0.0) - to.x * (one() * one()),
-    ideal_coordinate(matrix.yx, matrix.yy, from, origin, 0.0) - to.y * (one() * one()),
-  )
+  x = ideal_coordinate(matrix.xx, matrix.xy, from, origin, 0.0) - to.x * (one() * one())
+  y = ideal_coordinate(matrix.yx, matrix.yy, from, origin, 0.0) - to.y * (one() * one())
+  both_are_zero(x, y)
+  if from == (Point { x: 1, y: 0 }) or from == (Point { x: 0, y: 1 }) {
+    lands_on_an_entry(matrix.xx, matrix.xy, from, to.x)
+    lands_on_an_entry(matrix.yx, matrix.yy, from, to.y)
+  }
+}
+
+proof fn lands_on_an_entry(per_x: F64, per_y: F64, from: Point, to: i32) {
+  require from == (Point { x: 1, y: 0 }) or from == (Point { x: 0, y: 1 })
+  require per_x == 0.0 or per_x.abs() == 1.0, per_y == 0.0 or per_y.abs() == 1.0
+  require ideal_coordinate(per_x, per_y, from, origin, 0.0) == to * (one() * one())
+
+  claim F64(to) == if from.x == 1 { per_x } else { per_y }
+
+  entry = if from.x == 1 { per_x } else { per_y }
+  known_values(0.0)
+  known_values(entry)
+  prove exact_value(entry) == to * one()
+  prove to == if entry == 0.0 { 0 } else if entry == 1.0 { 1 } else { -1 }
 }
 
 proof fn both_are_zero(x: Int, y: Int) {
   require x * x + y * y <= 0
 
   claim x == 0 and y == 0
+}
+
+proof fn ratio_is_kept(
+  entry: F64,
+  count: Integer,
+  unit: Integer,
+  new_count: Integer,
+  new_unit: Integer,
+  times: Int,
+) {
+  require is_ratio(entry, count, unit)
+  require new_count.value() == count.value() * times, new_unit.value() == unit.value() * times
+
+  claim is_ratio(entry, new_count, new_unit)
 }

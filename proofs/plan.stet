@@ -55,7 +55,7 @@ proof fn stated_bound_holds(
 
 // Any other single step would misplace a neighbor of (0, 0).
 proof fn only_the_turn_is_as_good(plan: Plan, quarters: Int) {
-  require plan.pivot == origin, plan.target == origin
+  require plan.pivot.is_origin(), plan.target.is_origin(), has_no_shift(plan.steps)
   require plan.matrix.is_turn(quarters), plan.distance == 0.0, plan.steps.size <= min(quarters, 1)
 
   claim is_lone_turn(plan.steps, quarters)
