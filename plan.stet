@@ -6,11 +6,11 @@ import ./bound { Ideal, is_bound, squared_error }
 import ./distance { covers, stated_distance }
 import ./factor { factorings }
 import ./matrix { BadMap, Matrix, bound_carries_over, is_turn_by, lands_on_a_column }
-import ./position { Position, Spot, origin, origin_has_no_parts }
+import ./position { Parts, Position, Spot, keeps_fractions, origin, origin_has_no_parts }
 import ./route { Route, aimed }
 import ./steps {
   Point, Slope, Step, Stop, are_inverses, destination, has_no_shift, inverse, inverse_restores,
-  is_lone_turn, move, never_collide, scale,
+  is_lone_turn, move, never_collide, point_at, scale,
 }
 
 // A way to move every cell of the grid to a place of its own, near its ideal position, which is
@@ -67,15 +67,19 @@ pub fn Plan.of(matrix: Matrix, pivot: Position = origin, target: Position? = non
   landing = target else pivot
   if problem(matrix, pivot, landing) is some(reason) { fail reason }
   if pivot.is_origin() and landing.is_origin() {
+    plan = about_origin(matrix)
     proof origin_has_no_parts()
-    return about_origin(matrix)
+    spec route = Route { steps: plan.steps, shift: Stop { x: 0, y: 0 } }
+    prove plan.follows(Trip { start: origin.split(), route, end: origin.split() })
+    return plan
   }
 
   // The whole parts only add shifts, so a sprite comes out the same wherever it sits.
-  (start, pivot_fractions) = pivot.split()
-  (end, target_fractions) = landing.split()
-  route = best_route(matrix, pivot_fractions, target_fractions)
-  measured(matrix, route.between(start, end), pivot, landing)
+  (start, end) = (pivot.split(), landing.split())
+  route = best_route(matrix, start.fractions, end.fractions)
+  plan = measured(matrix, route.between(start.cell, end.cell), pivot, landing)
+  prove plan.follows(Trip { start, route, end })
+  plan
 }
 
 fn problem(matrix: Matrix, pivot: Position, target: Position) -> BadMap? {
@@ -337,13 +341,22 @@ spec fn Plan.is_for(self, matrix: Matrix, pivot: Position, target: Position) -> 
 
 // Whether its steps are the best route for the fractions of its pivot and target, between shifts
 // for their whole parts, and it states what those steps are measured at.
-pub spec fn Plan.is_best(self) -> Bool {
-  opaque
-
-  (start, pivot) = @pivot.split()
-  (end, target) = @target.split()
-  @steps == route_for(@matrix, pivot, target).between(start, end)
+internal spec fn Plan.is_best(self) -> Bool {
+  (any trip: Trip { @follows(trip) })
     and @distance == stated_distance(squared_error(@steps, ideal_for(@matrix, @pivot, @target)))
+}
+
+data Trip { start: Parts, route: Route, end: Parts }
+
+spec fn Plan.follows(self, trip: Trip) -> Bool {
+  Trip { start, route, end } = trip
+  identical(route, route_for(@matrix, start.fractions, end.fractions))
+    and @pivot.has_parts(start)
+    and @target.has_parts(end)
+    and @steps == route.between(start.cell, end.cell)
+    and every from: Point {
+      @destination(from) == route.destination(start.cell, end.cell, from)
+    }
 }
 
 // A plan about (0, 0) never calls best_route, so this spells out what that would return.

@@ -33,22 +33,20 @@ internal fn Position.spot(self) -> Spot {
   Spot { x: exactly(@x), y: exactly(@y) }
 }
 
-// Rounds a position that's in range down to a cell, and also returns the fractions that are left.
-// Floats can't always hold those, as for -1e-300.
-internal fn Position.split(self) -> (Point, Spot) {
-  claim result.0.x * one() + result.1.x.value() == exact_value(@x)
-    and 0 <= result.1.x.value() < one()
-  claim result.0.y * one() + result.1.y.value() == exact_value(@y)
-    and 0 <= result.1.y.value() < one()
+// A position as the cell that it rounds down to, and the fractions that are left. Floats can't
+// always hold those, as for -1e-300.
+pub data Parts { cell: Point, fractions: Spot }
+
+internal fn Position.split(self) -> Parts {
+  claim @has_parts(result)
 
   (x, rest_x) = split(@x)
   (y, rest_y) = split(@y)
-  (Point { x, y }, Spot { x: rest_x, y: rest_y })
+  Parts { cell: Point { x, y }, fractions: Spot { x: rest_x, y: rest_y } }
 }
 
 fn split(coordinate: F64) -> (i32, Integer) {
-  claim result.0 * one() + result.1.value() == exact_value(coordinate)
-  claim 0 <= result.1.value() < one()
+  claim is_split(coordinate, result.0, result.1)
 
   exact = exactly(coordinate)
   whole = exact.shr(places)
@@ -57,8 +55,50 @@ fn split(coordinate: F64) -> (i32, Integer) {
 
 pub fn Spot.is_zero(self) -> Bool { @x.is_zero() and @y.is_zero() }
 
+internal spec fn Position.has_parts(self, parts: Parts) -> Bool {
+  is_split(@x, parts.cell.x, parts.fractions.x) and is_split(@y, parts.cell.y, parts.fractions.y)
+}
+
+spec fn is_split(coordinate: F64, whole: Int, rest: Integer) -> Bool {
+  whole * one() + rest.value() == exact_value(coordinate) and 0 <= rest.value() < one()
+}
+
+// Whether this is exactly the other position plus a whole amount.
+internal spec fn Position.is_moved(self, other: Position, x: Int, y: Int) -> Bool {
+  exact_value(@x) == exact_value(other.x) + x * one()
+    and exact_value(@y) == exact_value(other.y) + y * one()
+}
+
 pub proof fn origin_has_no_parts() {
-  claim origin.split().0 == Point { x: 0, y: 0 } and origin.split().1.is_zero()
+  claim origin.has_parts(origin.split())
+  claim origin.split().cell == Point { x: 0, y: 0 } and origin.split().fractions.is_zero()
 
   known_values(0.0)
+}
+
+pub proof fn keeps_fractions(
+  before: Position,
+  a: Parts,
+  after: Position,
+  b: Parts,
+  x: Int,
+  y: Int,
+) {
+  require before.has_parts(a), after.has_parts(b), after.is_moved(before, x, y)
+
+  claim b.cell.x == a.cell.x + x and b.cell.y == a.cell.y + y and b.fractions == a.fractions
+
+  same_rest(a.cell.x + x, a.fractions.x, b.cell.x, b.fractions.x, one())
+  same_rest(a.cell.y + y, a.fractions.y, b.cell.y, b.fractions.y, one())
+}
+
+proof fn same_rest(whole: Int, rest: Integer, other_whole: Int, other_rest: Integer, unit: Int) {
+  require whole * unit + rest.value() == other_whole * unit + other_rest.value()
+  require 0 <= rest.value() < unit, 0 <= other_rest.value() < unit
+
+  claim whole == other_whole and rest == other_rest
+
+  prove whole == other_whole
+
+  rest.equals_by_value(other_rest)
 }

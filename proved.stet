@@ -3,9 +3,10 @@
 // gives it, so these calls also get the claims on maps and grids proved for Text.
 
 import ./grid { Grid, every_position_has_a_place, inner_frames_are_smaller }
-import ./matrix { is_turn_by }
-import ./plan { Plan, keeps_apart, moves_all_back, moves_back }
-import ./steps { Point, Stop }
+import ./matrix { Matrix, is_turn_by }
+import ./plan { Plan, keeps_apart, moves_alike, moves_all_back, moves_back }
+import ./position { Position }
+import ./steps { Point, Stop, point_at }
 
 pub fn cells_never_land_together(plan: Plan, a: Point, b: Point) -> Bool {
   claim result
@@ -47,6 +48,55 @@ pub fn quarter_turns_have_no_error(degrees: F64, quarters: Int, from: Point) -> 
   if plan.max_error() != 0.0 or plan.inverse().max_error() != 0.0 { return false }
   to = plan.move(from) catch _ { return i32.of(x) is none or i32.of(y) is none }
   to.x == x and to.y == y
+}
+
+// If a cell and the pivot move by the same whole amount, it lands where it did, or is still
+// refused.
+pub fn a_sprite_may_sit_anywhere(
+  matrix: Matrix,
+  pivot: Position,
+  target: Position,
+  from: Point,
+  other_pivot: Position,
+  there: Point,
+) -> Bool {
+  proved require other_pivot.is_moved(pivot, there.x - from.x, there.y - from.y)
+
+  claim result
+
+  plan = Plan.of(matrix, pivot, target) catch _ { return true }
+  other = Plan.of(matrix, other_pivot, target) catch _ { return true }
+  proof moves_alike(plan, other, from, there, 0, 0)
+  proof moves_alike(other, plan, there, from, 0, 0)
+  landing(other, there) == landing(plan, from)
+}
+
+// If the target moves by a whole amount, so does each destination, unless it's then out of range.
+pub fn a_sprite_may_land_anywhere(
+  matrix: Matrix,
+  pivot: Position,
+  target: Position,
+  from: Point,
+  other_target: Position,
+  by: Stop,
+) -> Bool {
+  proved require other_target.is_moved(target, by.x, by.y)
+
+  claim result
+
+  plan = Plan.of(matrix, pivot, target) catch _ { return true }
+  other = Plan.of(matrix, pivot, other_target) catch _ { return true }
+  to = landing(plan, from) else return true
+  proof moves_alike(plan, other, from, from, by.x, by.y)
+  (x, y) = (i128(to.x) + by.x, i128(to.y) + by.y)
+  moved = landing(other, from) else return i32.of(x) is none or i32.of(y) is none
+  moved.x == x and moved.y == y
+}
+
+fn landing(plan: Plan, from: Point) -> Point? {
+  claim result == plan.destination(from)
+
+  plan.move(from) catch _ { none }
 }
 
 // The prover can't follow floor_mod for every angle, so this has it work out the usual ones.

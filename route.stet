@@ -7,7 +7,10 @@
 import big { Integer }
 import ./exact { places }
 import ./position { Spot }
-import ./steps { Fraction, Point, Slope, Step, Stop, Wide, scale }
+import ./steps {
+  Fraction, Point, Slope, Step, Stop, Wide, destination, last_stop, one_after_another, point_at,
+  scale,
+}
 
 // Some steps, and the shift that follows them.
 pub data Route { steps: List<Step>, shift: Stop }
@@ -35,12 +38,26 @@ pub fn aimed(factoring: [Step], pivot: Spot, target: Spot) -> Route? {
 
 // All the steps for a pivot and a target that have the route's fractions and these whole parts.
 pub fn Route.between(self, start: Point, end: Point) -> List<Step> {
+  claim every from: Point { destination(result, from) == @destination(start, end, from) }
+
   (x, y) = (@shift.x + end.x, @shift.y + end.y)
   if @steps.is_empty() { return shift_by(x - start.x, y - start.y) }
-  shift_by(-Int(start.x), -Int(start.y)) + @steps + shift_by(x, y)
+  (before, behind) = (shift_by(-Int(start.x), -Int(start.y)), shift_by(x, y))
+  prove every from: Point {
+    destination(before + @steps + behind, from) == @destination(start, end, from)
+  } by {
+    one_after_another(before, @steps, from.stop())
+    one_after_another(before + @steps, behind, from.stop())
+  }
+
+  before + @steps + behind
 }
 
 fn shift_by(x: Wide, y: Wide) -> List<Step> {
+  claim every from: Stop {
+    last_stop(result, from) == Step.shift(Stop { x, y }).move(from)
+  }
+
   if x == 0 and y == 0 { [] } else { [:shift(Stop { x, y })] }
 }
 
@@ -120,3 +137,9 @@ fn axis(shear: Step) -> Spot {
 fn cross(a: Spot, b: Spot) -> Integer { a.x.mul(b.y).sub(a.y.mul(b.x)) }
 
 fn dot(a: Spot, b: Spot) -> Integer { a.x.mul(b.x).add(a.y.mul(b.y)) }
+
+// Where `between` takes a cell. The steps see only how far it is from the start.
+pub spec fn Route.destination(self, start: Point, end: Point, from: Point) -> Point? {
+  stop = try last_stop(@steps, Stop { x: from.x - start.x, y: from.y - start.y })
+  point_at(stop.x + @shift.x + end.x, stop.y + @shift.y + end.y)
+}

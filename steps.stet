@@ -117,6 +117,9 @@ pub fn Stop.point(self) -> Point? {
   Point { x: try i32.of(@x), y: try i32.of(@y) }
 }
 
+// The Point with these coordinates, or none if they're out of range.
+pub spec fn point_at(x: Int, y: Int) -> Point? { Point { x: try i32.of(x), y: try i32.of(y) } }
+
 spec fn fits_wide(n: Int) -> Bool { -(1 << 63) < n < 1 << 63 }
 
 pub spec fn Slope.scaled(self) -> Int { @whole * scale + @fraction }
@@ -171,6 +174,16 @@ pub proof fn never_collide(steps: [Step], a: Point, b: Point) {
   claim a == b
 
   stay_apart(steps, a.stop(), b.stop())
+}
+
+pub proof fn one_after_another(first: [Step], second: [Step], from: Stop) {
+  claim last_stop(first + second, from)
+    == if last_stop(first, from) is some(next) { last_stop(second, next) } else { none }
+
+  if first.size > 0 and first[0].move(from) is some(next) {
+    one_after_another(first[1..], second, next)
+    prove (first + second)[1..] == first[1..] + second
+  }
 }
 
 proof fn step_is_undone(step: Step, from: Stop) {

@@ -28,6 +28,35 @@ pub proof fn moves_all_back(plan: Plan, back: Plan) {
   }
 }
 
+// The other plan's pivot has moved with the cell, and its target has moved by (x, y).
+pub proof fn moves_alike(plan: Plan, other: Plan, from: Point, there: Point, x: Int, y: Int) {
+  require plan.is_best(), other.is_best(), identical(plan.matrix, other.matrix)
+  require other.pivot.is_moved(plan.pivot, there.x - from.x, there.y - from.y)
+  require other.target.is_moved(plan.target, x, y)
+
+  claim are_apart(plan.destination(from), other.destination(there), x, y)
+
+  prove every a: Trip {
+    every b: Trip {
+      if plan.follows(a) and other.follows(b) {
+        are_apart(plan.destination(from), other.destination(there), x, y)
+      }
+    }
+  } by {
+    if plan.follows(a) and other.follows(b) {
+      keeps_fractions(plan.pivot, a.start, other.pivot, b.start, there.x - from.x, there.y - from.y)
+      keeps_fractions(plan.target, a.end, other.target, b.end, x, y)
+      prove identical(a.route, b.route)
+      prove plan.destination(from) == a.route.destination(a.start.cell, a.end.cell, from)
+      prove other.destination(there) == a.route.destination(b.start.cell, b.end.cell, there)
+    }
+  }
+}
+
+pub spec fn are_apart(first: Point?, second: Point?, x: Int, y: Int) -> Bool {
+  if first is some(to) { second == point_at(to.x + x, to.y + y) }
+}
+
 proof fn stated_bound_holds(
   matrix: Matrix,
   pivot: Position,
