@@ -20,6 +20,11 @@ pub spec fn exact_value(x: F64) -> Int {
   if bits >= 1 << 63 { -size } else { size }
 }
 
+// Whether a whole number is the nearest to this many units, or the greater of two that are.
+pub spec fn is_nearest(whole: Int, units: Int) -> Bool {
+  -one() < 2 * (whole * one() - units) <= one()
+}
+
 pub fn exactly(x: F64) -> Integer {
   claim result.value() == exact_value(x)
 

@@ -213,7 +213,19 @@ fn with_offset(form: Form, count: Integer, finer: Places) -> Form {
   Form { per_x: form.per_x.shl(finer), per_y: form.per_y.shl(finer), offset }
 }
 
-internal fn Matrix.is_whole(self) -> Bool { @entries().all(entry => entry == entry.round()) }
+internal fn Matrix.is_whole(self) -> Bool {
+  claim every quarters in 0..4 {
+    if @is_turn(quarters) { result }
+  }
+
+  is_whole(@xx) and is_whole(@xy) and is_whole(@yx) and is_whole(@yy)
+}
+
+fn is_whole(entry: F64) -> Bool {
+  claim if entry == 0.0 or entry == 1.0 or entry == -1.0 { result }
+
+  entry == entry.round()
+}
 
 internal fn Matrix.is_finite(self) -> Bool {
   claim result == (@xx.is_finite() and @xy.is_finite() and @yx.is_finite() and @yy.is_finite())

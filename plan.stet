@@ -4,13 +4,14 @@ part proofs/plan
 
 import ./bound { Ideal, is_bound, squared_error }
 import ./distance { covers, stated_distance }
+import ./exact { exact_value, is_nearest, one }
 import ./factor { factorings }
 import ./matrix { BadMap, Matrix, bound_carries_over, is_turn_by, lands_on_a_column }
 import ./position { Parts, Position, Spot, keeps_fractions, origin, origin_has_no_parts }
 import ./route { Route, aimed }
 import ./steps {
   Point, Slope, Step, Stop, are_inverses, destination, has_no_shift, inverse, inverse_restores,
-  is_lone_turn, move, never_collide, point_at, scale,
+  is_lone_turn, move, never_collide, point_at, scale, turned,
 }
 
 // A way to move every cell of the grid to a place of its own, near its ideal position, which is
@@ -48,6 +49,10 @@ pub fn Plan.rotation(degrees: F64, pivot: Position = origin, target: Position? =
     }
   }
 
+  claim every quarters in 0..4 {
+    if is_turn_by(degrees, quarters) and succeeds { result.turns_to_nearest(quarters) }
+  }
+
   Plan.of(Matrix.rotation(degrees), pivot, target)
 }
 
@@ -64,13 +69,19 @@ pub fn Plan.of(matrix: Matrix, pivot: Position = origin, target: Position? = non
     }
   }
 
+  claim every quarters in 0..4 {
+    if matrix.is_turn(quarters) and succeeds { result.turns_to_nearest(quarters) }
+  }
+
   landing = target else pivot
   if problem(matrix, pivot, landing) is some(reason) { fail reason }
   if pivot.is_origin() and landing.is_origin() {
     plan = about_origin(matrix)
     proof origin_has_no_parts()
     spec route = Route { steps: plan.steps, shift: Stop { x: 0, y: 0 } }
-    prove plan.follows(Trip { start: origin.split(), route, end: origin.split() })
+    spec trip = Trip { start: origin.split(), route, end: origin.split() }
+    prove plan.follows(trip)
+    proof turns_land_nearest(plan, trip)
     return plan
   }
 
@@ -78,7 +89,9 @@ pub fn Plan.of(matrix: Matrix, pivot: Position = origin, target: Position? = non
   (start, end) = (pivot.split(), landing.split())
   route = best_route(matrix, start.fractions, end.fractions)
   plan = measured(matrix, route.between(start.cell, end.cell), pivot, landing)
-  prove plan.follows(Trip { start, route, end })
+  spec trip = Trip { start, route, end }
+  prove plan.follows(trip)
+  proof turns_land_nearest(plan, trip)
   plan
 }
 
@@ -120,6 +133,10 @@ fn best_route(matrix: Matrix, pivot: Spot, target: Spot) -> Route {
     aimed(about_origin(matrix).steps, pivot, target) == result
   } else {
     is_least(result, routes(matrix, pivot, target), matrix.ideal_about(pivot, target))
+  }
+
+  claim every quarters in 0..4 {
+    if matrix.is_turn(quarters) { result.is_turn(quarters, pivot, target) }
   }
 
   if pivot.is_zero() and target.is_zero() {
@@ -333,6 +350,30 @@ pub spec fn Plan.is_turn(self, quarters: Int) -> Bool {
     and @distance == 0.0
     and @pivot.is_origin()
     and @target.is_origin()
+}
+
+// Whether each cell goes to the place nearest to where this turn about the pivot would put it, and
+// is refused only if that place isn't a Point.
+pub spec fn Plan.turns_to_nearest(self, quarters: Int) -> Bool {
+  every from: Point {
+    every to: Stop {
+      if is_nearest_to_turned(to, from, quarters, @pivot, @target) {
+        @destination(from) == to.point()
+      }
+    }
+  }
+}
+
+pub spec fn is_nearest_to_turned(
+  to: Stop,
+  from: Point,
+  quarters: Int,
+  pivot: Position,
+  target: Position,
+) -> Bool {
+  (x, y) =
+    turned(from.x * one() - exact_value(pivot.x), from.y * one() - exact_value(pivot.y), quarters)
+  is_nearest(to.x, exact_value(target.x) + x) and is_nearest(to.y, exact_value(target.y) + y)
 }
 
 spec fn Plan.is_for(self, matrix: Matrix, pivot: Position, target: Position) -> Bool {

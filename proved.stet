@@ -4,7 +4,7 @@
 
 import ./grid { Grid, every_position_has_a_place, inner_frames_are_smaller }
 import ./matrix { Matrix, is_turn_by }
-import ./plan { Plan, keeps_apart, moves_alike, moves_all_back, moves_back }
+import ./plan { Plan, is_nearest_to_turned, keeps_apart, moves_alike, moves_all_back, moves_back }
 import ./position { Position }
 import ./steps { Point, Stop, point_at }
 
@@ -48,6 +48,23 @@ pub fn quarter_turns_have_no_error(degrees: F64, quarters: Int, from: Point) -> 
   if plan.max_error() != 0.0 or plan.inverse().max_error() != 0.0 { return false }
   to = plan.move(from) catch _ { return i32.of(x) is none or i32.of(y) is none }
   to.x == x and to.y == y
+}
+
+// About any pivot, such a turn takes a cell to the place that's nearest its ideal position.
+pub fn quarter_turns_never_tear(
+  degrees: F64,
+  quarters: Int,
+  pivot: Position,
+  target: Position,
+  from: Point,
+  nearest: Stop,
+) -> Bool {
+  proved require is_turn_by(degrees, quarters), pivot.is_in_range(), target.is_in_range()
+  proved require is_nearest_to_turned(nearest, from, quarters, pivot, target)
+
+  claim succeeds and result
+
+  landing(Plan.rotation(degrees, pivot, target), from) == nearest.point()
 }
 
 // If a cell and the pivot move by the same whole amount, it lands where it did, or is still

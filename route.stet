@@ -5,11 +5,11 @@
 // fewer, a last shift by whole cells leaves it as near as it can be.
 
 import big { Integer }
-import ./exact { places }
+import ./exact { is_nearest, places }
 import ./position { Spot }
 import ./steps {
-  Fraction, Point, Slope, Step, Stop, Wide, destination, last_stop, one_after_another, point_at,
-  scale,
+  Fraction, Point, Slope, Step, Stop, Wide, destination, is_lone_turn, last_stop, one_after_another,
+  point_at, scale, turned,
 }
 
 // Some steps, and the shift that follows them.
@@ -17,8 +17,22 @@ pub data Route { steps: List<Step>, shift: Stop }
 
 // Given the fractions of a pivot and a target, returns none if the shift is too long to hold.
 pub fn aimed(factoring: [Step], pivot: Spot, target: Spot) -> Route? {
+  claim every quarters in 0..4 {
+    if is_lone_turn(factoring, quarters) and result is some(route) {
+      route.is_turn(quarters, pivot, target)
+    }
+  }
+
   var steps = List<Step>(), center = pivot
   for done, step in factoring {
+    invariant every quarters in 0..4 {
+      if is_lone_turn(factoring, quarters) {
+        steps == factoring[..done]
+          and (center.x.value(), center.y.value())
+            == turned(pivot.x.value(), pivot.y.value(), done * quarters)
+      }
+    }
+
     fitted: Step = match step {
       :slide_rows(slope) if rounds(step) =>
         :slide_rows(try about(slope, center.y, nudge(factoring[done..], center, target)))
@@ -124,7 +138,11 @@ fn scaled(length: Integer, fraction: Fraction) -> Integer {
 }
 
 // The whole number of cells that's nearest. A half goes to the greater one.
-fn nearest(length: Integer) -> Integer { length.shr(places - 1).add_int(1).shr(1) }
+fn nearest(length: Integer) -> Integer {
+  claim is_nearest(result.value(), length.value())
+
+  length.shr(places - 1).add_int(1).shr(1)
+}
 
 fn rounds(step: Step) -> Bool { step.max_rounding() > 0 }
 
@@ -142,4 +160,12 @@ fn dot(a: Spot, b: Spot) -> Integer { a.x.mul(b.x).add(a.y.mul(b.y)) }
 pub spec fn Route.destination(self, start: Point, end: Point, from: Point) -> Point? {
   stop = try last_stop(@steps, Stop { x: from.x - start.x, y: from.y - start.y })
   point_at(stop.x + @shift.x + end.x, stop.y + @shift.y + end.y)
+}
+
+// Whether it's just a turn, and the shift that leaves the pivot nearest to the target.
+pub spec fn Route.is_turn(self, quarters: Int, pivot: Spot, target: Spot) -> Bool {
+  (x, y) = turned(pivot.x.value(), pivot.y.value(), quarters)
+  is_lone_turn(@steps, quarters)
+    and is_nearest(@shift.x, target.x.value() - x)
+    and is_nearest(@shift.y, target.y.value() - y)
 }

@@ -142,6 +142,16 @@ pub spec fn destination(steps: [Step], from: Point) -> Point? {
   (try last_stop(steps, from.stop())).point()
 }
 
+// Where 0, 1, 2 or 3 quarter turns about (0, 0) take a pair of coordinates.
+pub spec fn turned(x: Int, y: Int, quarters: Int) -> (Int, Int) {
+  match quarters {
+    0 => (x, y)
+    1 => (-y, x)
+    2 => (-x, -y)
+    else => (y, -x)
+  }
+}
+
 // Whether the steps are one turn by this many quarters, or nothing at all for 0.
 pub spec fn is_lone_turn(steps: [Step], quarters: Int) -> Bool {
   if quarters == 0 {

@@ -82,6 +82,51 @@ proof fn stated_bound_holds(
   }
 }
 
+proof fn turns_land_nearest(plan: Plan, trip: Trip) {
+  require plan.follows(trip)
+  require every quarters in 0..4 {
+    if plan.matrix.is_turn(quarters) {
+      trip.route.is_turn(quarters, trip.start.fractions, trip.end.fractions)
+    }
+  }
+
+  claim every quarters in 0..4 {
+    if plan.matrix.is_turn(quarters) { plan.turns_to_nearest(quarters) }
+  } by {
+    prove every from: Point {
+      every to: Stop {
+        if is_nearest_to_turned(to, from, quarters, plan.pivot, plan.target) {
+          plan.destination(from) == to.point()
+        }
+      }
+    } by {
+      if is_nearest_to_turned(to, from, quarters, plan.pivot, plan.target) {
+        turn_lands_nearest(trip, plan.pivot, plan.target, quarters, from, to)
+      }
+    }
+  }
+}
+
+proof fn turn_lands_nearest(
+  trip: Trip,
+  pivot: Position,
+  target: Position,
+  quarters: Int,
+  from: Point,
+  to: Stop,
+) {
+  require pivot.has_parts(trip.start), target.has_parts(trip.end), 0 <= quarters < 4
+  require trip.route.is_turn(quarters, trip.start.fractions, trip.end.fractions)
+  require is_nearest_to_turned(to, from, quarters, pivot, target)
+
+  claim trip.route.destination(trip.start.cell, trip.end.cell, from) == to.point()
+
+  Trip { start, route, end } = trip
+  (x, y) = turned(from.x - start.cell.x, from.y - start.cell.y, quarters)
+  prove to.x == x + route.shift.x + end.cell.x by { cases quarters }
+  prove to.y == y + route.shift.y + end.cell.y by { cases quarters }
+}
+
 // Any other single step would misplace a neighbor of (0, 0).
 proof fn only_the_turn_is_as_good(plan: Plan, quarters: Int) {
   require plan.pivot.is_origin(), plan.target.is_origin(), has_no_shift(plan.steps)
