@@ -1,6 +1,7 @@
-// Rotates a sprite in two ways, and then brings it back. Its argument is an angle in degrees.
+// Turns two sprites about their middles in two ways, and then brings them back. Its argument is an
+// angle in degrees.
 
-import ../rotations { Grid, Matrix, Plan, Point }
+import ../rotations { Grid, Plan, Point }
 
 const ship = [
   "......#......",
@@ -16,8 +17,19 @@ const ship = [
   ".....*.*.....",
 ]
 
-// Plans rotate about (0, 0), so this puts the middle of the ship there.
-const corner = Point { x: -6, y: -5 }
+// Its sides are even, so its middle is a corner between four cells.
+const fan = [
+  "...###....",
+  "....###...",
+  "....##....",
+  ".#..##...#",
+  "####oo####",
+  "####oo####",
+  "#...##..#.",
+  "....##....",
+  "...###....",
+  "....###...",
+]
 
 // Each panel shows this many places on each side of (0, 0).
 const reach = 7
@@ -28,23 +40,30 @@ fn main() -> u8 {
     return 2
   }
 
-  pixels = ship.flat_map(row => row.char_list()).map(c => if c == '.' { none } else { some(c) })
-  sprite = Grid.with_holes(pixels, width: ship[0].size, corner)
+  show_turning(ship, degrees)
+  show_turning(fan, degrees)
+  0
+}
 
-  plan = Plan.rotation(degrees)
+fn show_turning(rows: [Str], degrees: F64) {
+  pixels = rows.flat_map(row => row.char_list()).map(c => if c == '.' { none } else { some(c) })
+  (width, height) = (rows[0].size, rows.size)
+  corner = Point { x: i32(-width / 2), y: i32(-height / 2) }  // This puts it in view.
+  sprite = Grid.with_holes(pixels, width, corner)
+
+  plan = Plan.rotation(degrees, pivot: sprite.frame.middle())
   turned = sprite.moved_by(plan)
   restored = turned.moved_by(plan.inverse())
 
-  Console.print("To rotate by {degrees} degrees: {plan}.")
+  middle = "({plan.pivot.x}, {plan.pivot.y})"
+  Console.print("To turn a {width} by {height} sprite {degrees} degrees about {middle}: {plan}.")
   Console.print("Every cell lands within {plan.max_error()} cells of its ideal position.\n")
   print_panels([
     ("Original", cells_of(sprite)),
-    ("Plain rounding", rounded(cells_of(sprite), plan.matrix)),
+    ("Plain rounding", rounded(cells_of(sprite), plan)),
     ("This plan", cells_of(turned)),
     ("And its inverse", cells_of(restored)),
   ])
-
-  0
 }
 
 fn chosen_angle() -> F64? {
@@ -56,16 +75,18 @@ fn chosen_angle() -> F64? {
 }
 
 // The usual way to rotate, in which some cells land on others.
-fn rounded(cells: Map<Point, Char>, matrix: Matrix) -> Map<Point, Char> {
+fn rounded(cells: Map<Point, Char>, plan: Plan) -> Map<Point, Char> {
+  (matrix, pivot, target) = (plan.matrix, plan.pivot, plan.target)
   Map.of_pairs(cells.map((from, pixel) => {
-    x = matrix.xx * F64(from.x) + matrix.xy * F64(from.y)
-    y = matrix.yx * F64(from.x) + matrix.yy * F64(from.y)
+    (across, down) = (F64(from.x) - pivot.x, F64(from.y) - pivot.y)
+    x = target.x + matrix.xx * across + matrix.xy * down
+    y = target.y + matrix.yx * across + matrix.yy * down
     (Point { x: nearest(x), y: nearest(y) }, pixel)
   }))
 }
 
 fn nearest(coordinate: F64) -> i32 {
-  i32(coordinate.round().to_int() else panic("the ship is small"))
+  i32(coordinate.round().to_int() else panic("the sprites are small"))
 }
 
 fn cells_of(grid: Grid<Char>) -> Map<Point, Char> {

@@ -18,4 +18,10 @@ test "the whole ship stays in view at any angle" {
   expect run(["{each(0..52) * 7}"]).1.contains("This plan: 59 cells")
 }
 
+test "the fan turns about the corner in its middle, and stays in view" {
+  printed = run(["{each(0..52) * 7}"]).1
+  expect printed.contains("10 by 10 sprite") and printed.contains("about (-0.5, -0.5)")
+  expect printed.contains("This plan: 44 cells") and printed.contains("And its inverse: 44 cells")
+}
+
 expect run(["sideways"]) == (2, "")
