@@ -7,21 +7,26 @@ gets a place of its own, and can move back.
 Add it to a Stet program with `stet add DIR local/rotations`, where DIR is this folder.
 
 ```stet
-import local/rotations { Grid, Matrix, Plan, Point }
+import local/rotations { Grid, Matrix, Plan, Point, Position }
 
 fn main() {
-  plan = Plan.rotation(45.0)
+  // This sprite is 4 by 4, so its middle is (1.5, 1.5), which lies between cells.
+  sprite = Grid.of("abcdefghijklmnop".char_list(), width: 4)
+  plan = Plan.rotation(45.0, pivot: sprite.frame.middle())
   Console.print("{plan.max_error()}")  // 1.0708
 
-  // Plans rotate about (0, 0), so `corner` puts the middle of this grid there.
-  letters = Grid.of("abcdefghi".char_list(), width: 3, corner: Point { x: -1, y: -1 })
-  turned = letters.moved_by(plan)
+  turned = sprite.moved_by(plan)
   for row in turned.values(background: '.').chunks(turned.frame.width) {
-    Console.print(row.map(letter => "{letter}").join(""))  // .a. db. gec .hf .i.
+    Console.print(row.map(letter => "{letter}").join(""))  // ..eab. mifgc. .njkhd .opl..
   }
 
   restored = turned.moved_by(plan.inverse())
-  Console.print("{restored.values('.') == letters.values('.')}")  // true
+  Console.print("{restored.values('.') == sprite.values('.')}")  // true
+
+  // This turns it about a hinge on its left edge, and puts the hinge somewhere else.
+  hinge = Position { x: -0.5, y: 1.5 }
+  swing = Plan.rotation(90.0, pivot: hinge, target: Position { x: 100.0, y: 40.25 })
+  Console.print("{swing}")  // shift by (1, -1), turn 90 degrees, shift by (101, 40)
 
   // Scattered cells go in a Map, and any matrix whose determinant is 1 or -1 has a plan.
   squeeze = Plan.of(Matrix { xx: 2.0, xy: 0.0, yx: 0.0, yy: 0.5 })
@@ -32,22 +37,27 @@ fn main() {
 }
 ```
 
+A plan turns about its **pivot**, which lands on its **target**. So a cell's ideal position is
+target + matrix × (cell − pivot). Each is a `Position`, whose whole numbers are cells' centers. The
+pivot defaults to (0, 0), and the target to the pivot.
+
 | Call | What it does |
 |-|-|
-| `Plan.rotation(degrees)` | Plans a rotation. A positive angle turns x toward y, which is clockwise if y grows downward. |
-| `Plan.of(matrix)` | Plans the map from (x, y) to (xx·x + xy·y, yx·x + yy·y). If its entries were rounded, as in 0.866, pass `matrix.normalized()`. |
-| `plan.max_error()` | The farthest that any cell can land from its ideal position. It's under 1.12 cells for a rotation, and 0 for a quarter turn or a matrix of whole numbers. |
-| `plan.inverse()` | The plan that puts every cell back. Planning the opposite angle afresh may not. |
-| `"{plan}"`, `plan.matrix` | Its steps in words, and the map that it follows. |
+| `Plan.rotation(degrees, pivot, target)` | Plans a rotation. A positive angle turns x toward y, which is clockwise if y grows downward. |
+| `Plan.of(matrix, pivot, target)` | Plans the map from (x, y) to (xx·x + xy·y, yx·x + yy·y). If its entries were rounded, as in 0.866, pass `matrix.normalized()`. |
+| `plan.max_error()` | The farthest that any cell can land from its ideal position. It's under 1.12 cells for a rotation whose pivot and target are within a million of (0, 0) on each axis. For a quarter turn or a matrix of whole numbers, it's how far every cell misses, which is 0 if the ideal positions are whole. |
+| `plan.inverse()` | The plan that puts every cell back, with the pivot and target swapped. Planning the opposite angle afresh may not. |
+| `"{plan}"`, `plan.matrix`, `plan.pivot`, `plan.target` | Its steps in words, and the map that it follows. |
 | `plan.move(point)` | Moves one place. |
 | `plan.move_points(set)`, `plan.move_cells(map)` | Moves a Set of places, or a Map from places to values of any type. |
 | `Grid.of(values, width, corner)` | Makes a grid from its rows. `Grid.with_holes` takes optional values. |
 | `grid.moved_by(plan)` | Moves a grid into the smallest frame that holds its cells. |
 | `grid.frame`, `grid.get(point)`, `grid.values(background)` | Reads a grid. |
+| `grid.frame.middle()` | The pivot about which a grid turns in place. |
 
-Coordinates are `i32`s, and a move that would overflow one fails with `Overflow`. A bad angle or
-matrix fails with `BadMap`, and a bad grid with `BadGrid`. `moved_by` fails with `TooLarge` if the new
-frame would have more than 2^30 places, which its `max_area` parameter changes.
+Coordinates are `i32`s, and a move that would overflow one fails with `Overflow`. A bad angle,
+matrix, pivot or target fails with `BadMap`, and a bad grid with `BadGrid`. `moved_by` fails with
+`TooLarge` if the new frame would have more than 2^30 places, which its `max_area` parameter changes.
 
 A move that fails drops the values that it was given, which matters if they can't be copied. To be
 sure of keeping those, try the move first on their places alone, or on a grid of stand-ins.
@@ -56,29 +66,37 @@ sure of keeping those, try the move first on their places alone, or on a grid of
     stet build demo/main.stet -o tmp/demo && tmp/demo 20
     stet build bench/main.stet -o tmp/bench && tmp/bench 4096
 
-The demo draws a sprite that's rotated by a plan, beside one that's rotated by plain rounding. On one
-core, planning a rotation takes about 0.1 ms, and moving a grid about 30 ns a cell, or half a second
-for 4096 by 4096. While it's moved, a grid needs 12 bytes of scratch space for each place.
+The demo turns a sprite of odd size and one of even size about their middles, by a plan and by plain
+rounding. On one core, planning a rotation takes about 0.1 ms, or 0.16 ms if the pivot or target has
+a fraction. Moving a grid takes about 30 ns a cell, or half a second for 4096 by 4096. While it's
+moved, a grid needs 12 bytes of scratch space for each place.
 
 ## What's proved
 These hold for every call that returns. proved.stet has the rules that span several calls.
 
-- **No two cells land together,** under any plan. A moved set, map or grid has each cell where
-  `move` sends it, with its value, and has no others. A set or a map keeps its order.
+- **No two cells land together,** whatever the pivot and target. A moved set, map or grid has each
+  cell where `move` sends it, with its value, and has no others. A set or a map keeps its order.
 - **The inverse restores everything.** It accepts every cell, set, map or grid that the plan has
   moved, and puts it back exactly. A grid needs no more `max_area` on the way back than it had to
   begin with. A picture with at least one pixel, and no holes, gets back its frame and its `values`.
-- **Quarter turns have no error.** The plan and its inverse both state 0. Each cell lands exactly
-  where it should, and is refused only if that's out of range. The proof covers the four matrices,
-  and each angle that std's `floor_mod` reduces to 0, 90, 180 or 270. That it does so is proved for
-  the multiples of 90 from -360 to 360, and only tested beyond them.
-- **Every cell lands within `plan.max_error()` of where `plan.matrix` would put it,** anywhere in
-  the range of coordinates. The claim uses the exact values of those floats. Its last link is
-  checked at run time, as the next section says.
+- **A sprite comes out the same wherever it sits.** If a cell and the pivot move by exactly the same
+  whole amount, the cell lands where it did, or is still refused. If the target moves by exactly a
+  whole amount, so does each destination, and it's refused only if that takes it out of range.
+- **Quarter turns never tear a picture.** About any pivot and target, each cell goes to the place
+  nearest its ideal position, with halves going to the greater coordinate, and is refused only if
+  that's out of range. With no pivot or target, the plan and its inverse both state 0. The proof
+  covers the four matrices, and each angle that std's `floor_mod` reduces to 0, 90, 180 or 270. That
+  it does so is proved for the multiples of 90 from -360 to 360, and only tested beyond them.
+- **Every cell lands within `plan.max_error()` of its ideal position,** anywhere in the range of
+  coordinates. The claim uses the exact values of the floats in the plan's matrix, pivot and target,
+  which are the ones that it was given. Two links are checked at run time, as the next section says.
 - **An inverse plan's matrix is the inverse of the plan's,** exactly so if the determinant is exactly
-  1 or -1. Otherwise it's the true inverse times the size of the determinant.
+  1 or -1. Otherwise it's the true inverse times the size of the determinant. Its pivot and target
+  are the plan's, swapped.
 - **The smallest bound wins.** Of the factorings that are tried, none would state a smaller
-  distance, or the same one in fewer steps. Which ones are tried is only tested.
+  distance, or the same one in fewer steps. They're compared for just the fractions of the pivot and
+  target, and a whole matrix keeps the factoring that wins about (0, 0). Which ones are tried, and
+  how well each is fitted to those fractions, is only tested.
 - **Overflow is refused.** A cell is refused exactly when its destination doesn't fit in an `i32`, or
   a place on its way doesn't fit in 64 bits. A set, a map or a grid fails with `Overflow` exactly
   when one of its cells is refused, and names such a cell.
@@ -94,7 +112,8 @@ gives them, which include Text for both and `u32` for grids.
 ## What's checked at run time
 The error bound is proved in exact integers, and then floats take its square root and round it up.
 Whenever a plan is made, that float is checked against the bound in exact arithmetic, and planning
-would panic if it fell short. That it never does is only tested.
+would panic if it fell short. Planning about a pivot also drops trailing zeros from its exact
+numbers, and would panic if it dropped anything else. That neither happens is only tested.
 
 ## What's only tested
 - That an angle's matrix has the right sine and cosine, apart from quarter turns. `max_error` has a
@@ -104,7 +123,10 @@ would panic if it fell short. That it never does is only tested.
 - That the best of the factorings in NOTES.md is among those tried, and that its bound isn't loose.
   For that, the stated distance is compared with a model that tries all the whole shears that could
   win, for maps that stretch up to 50 times.
-- How small the stated distance is: under 1.12 for rotations, and 0 for whole matrices other than
-  quarter turns.
+- How small the stated distance is: under 1.12 for rotations, and just the cells' common miss for
+  whole matrices, including quarter turns that have a pivot or a target.
+- That whole matrices other than quarter turns take each cell to the nearest place.
+- That a rotation between two centers or two corners is symmetric.
+- A frame's middle, and which reason a bad pivot or target is refused with.
 - That a cell is only refused if its ideal position is out of range, or within `max_error` of that.
 - The default `max_area`, and the words for plans and failures.
