@@ -174,6 +174,7 @@ internal fn Matrix.ideal_about(self, pivot: Spot, target: Spot) -> Ideal {
     unit: ideal.unit.shl(finer),
   }
 
+  // Each entry and the unit grew by the same factor.
   proof {
     ratio_is_kept(@xx, ideal.x.per_x, ideal.unit, about.x.per_x, about.unit, power(2, finer))
     ratio_is_kept(@xy, ideal.x.per_y, ideal.unit, about.x.per_y, about.unit, power(2, finer))

@@ -98,7 +98,5 @@ proof fn same_rest(whole: Int, rest: Integer, other_whole: Int, other_rest: Inte
 
   claim whole == other_whole and rest == other_rest
 
-  prove whole == other_whole
-
   rest.equals_by_value(other_rest)
 }

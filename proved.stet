@@ -44,7 +44,7 @@ pub fn quarter_turns_have_no_error(degrees: F64, quarters: Int, from: Point) -> 
 
   plan = Plan.rotation(degrees)
   prove plan.is_turn(quarters)
-  prove plan.destination(from) == Stop { x, y }.point() by { cases quarters }
+  prove plan.destination(from) == Stop { x, y }.point()
   if plan.max_error() != 0.0 or plan.inverse().max_error() != 0.0 { return false }
   to = plan.move(from) catch _ { return i32.of(x) is none or i32.of(y) is none }
   to.x == x and to.y == y

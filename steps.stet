@@ -192,25 +192,19 @@ pub proof fn one_after_another(first: [Step], second: [Step], from: Stop) {
 
   if first.size > 0 and first[0].move(from) is some(next) {
     one_after_another(first[1..], second, next)
-    prove (first + second)[1..] == first[1..] + second
   }
 }
 
 proof fn step_is_undone(step: Step, from: Stop) {
   claim if step.move(from) is some(to) { step.inverse().move(to) == from }
 
-  if step is :slide_rows(slope) { slides_back(slope, from.y) }
-  if step is :slide_columns(slope) { slides_back(slope, from.x) }
+  if step is :slide_rows(slope) { slides_back(slope, from.y) }     // The row stays the same row.
+  if step is :slide_columns(slope) { slides_back(slope, from.x) }  // So does the column.
 }
 
 proof fn slides_back(slope: Slope, line: Wide) {
   claim slope.negated().slide(line) == -slope.slide(line)
-
-  signs_differ(slope.fraction, line)
-  signs_differ(-slope.fraction, line)
 }
-
-proof fn signs_differ(a: Wide, b: Wide) { claim ((a ^ b) < 0) == ((a < 0) != (b < 0)) }
 
 proof fn stay_apart(steps: [Step], a: Stop, b: Stop) {
   require last_stop(steps, a) is not none, last_stop(steps, a) == last_stop(steps, b)

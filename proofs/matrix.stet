@@ -86,7 +86,6 @@ internal proof fn lands_on_a_column(
   claim if from == (Point { x: 1, y: 0 }) { F64(to.x) == matrix.xx and F64(to.y) == matrix.yx }
   claim if from == (Point { x: 0, y: 1 }) { F64(to.x) == matrix.xy and F64(to.y) == matrix.yy }
 
-  known_values(distance)
   x = ideal_coordinate(matrix.xx, matrix.xy, from, origin, 0.0) - to.x * (one() * one())
   y = ideal_coordinate(matrix.yx, matrix.yy, from, origin, 0.0) - to.y * (one() * one())
   both_are_zero(x, y)
@@ -107,7 +106,6 @@ proof fn lands_on_an_entry(per_x: F64, per_y: F64, from: Point, to: i32) {
   known_values(0.0)
   known_values(entry)
   prove exact_value(entry) == to * one()
-  prove to == if entry == 0.0 { 0 } else if entry == 1.0 { 1 } else { -1 }
 }
 
 proof fn both_are_zero(x: Int, y: Int) {

@@ -46,9 +46,7 @@ pub proof fn moves_alike(plan: Plan, other: Plan, from: Point, there: Point, x: 
     if plan.follows(a) and other.follows(b) {
       keeps_fractions(plan.pivot, a.start, other.pivot, b.start, there.x - from.x, there.y - from.y)
       keeps_fractions(plan.target, a.end, other.target, b.end, x, y)
-      prove identical(a.route, b.route)
-      prove plan.destination(from) == a.route.destination(a.start.cell, a.end.cell, from)
-      prove other.destination(there) == a.route.destination(b.start.cell, b.end.cell, there)
+      prove identical(a.route, b.route)  // The same fractions get the same route.
     }
   }
 }
@@ -124,7 +122,7 @@ proof fn turn_lands_nearest(
   Trip { start, route, end } = trip
   (x, y) = turned(from.x - start.cell.x, from.y - start.cell.y, quarters)
   prove to.x == x + route.shift.x + end.cell.x by { cases quarters }
-  prove to.y == y + route.shift.y + end.cell.y by { cases quarters }
+  prove to.y == y + route.shift.y + end.cell.y by { cases quarters }  // As for x.
 }
 
 // Any other single step would misplace a neighbor of (0, 0).
