@@ -585,7 +585,8 @@ test "a rotation states under 1.12 if its pivot and target are within a million"
   var rng = random.new(seed)
   for _ in 0..10 {
     (pivot, target) = (some_position(edit rng, 1_000_000), some_position(edit rng, 1_000_000))
-    expect Plan.rotation(some_angle(edit rng), pivot, target).max_error() < 1.12
+    plan = Plan.rotation(some_angle(edit rng), pivot, target)
+    expect plan.max_error() < 1.12 and plan.inverse().max_error() < 1.12
   }
 }
 
