@@ -166,7 +166,10 @@ fn least(routes: [Route], ideal: Ideal) -> Route {
 }
 
 fn rank(route: Route, ideal: Ideal) -> (F64, Int) {
-  claim result.0.is_finite()
+  spec placed = route.between(Point { x: 0, y: 0 }, Point { x: 0, y: 0 })
+
+  claim result.0.is_finite() and result.0 == stated_distance(squared_error(placed, ideal))
+  claim result.1 == placed.size
 
   steps = route.between(Point { x: 0, y: 0 }, Point { x: 0, y: 0 })
   (stated_distance(squared_error(steps, ideal)), steps.size)

@@ -77,6 +77,15 @@ test "the chosen factoring has the smallest stated error" {
   expect errors.min() != errors.max()
 }
 
+test "so it has for a target with fractions" {
+  matrix = Matrix { xx: 0.95, xy: 0.025, yx: -0.1, yy: 1.05 }
+  target = Position { x: 0.25, y: each(0.0, 0.25, 0.5, 0.75) }
+  errors = routes(matrix, origin.spot(), target.spot())
+    .map(route => measured(matrix, route.between(at(0, 0), at(0, 0)), origin, target).max_error())
+  expect Plan.of(matrix, target: target).max_error() == errors.min()
+  expect errors.min() != errors.max()
+}
+
 // After whole shears it's (1.9, -2, 0.5, 0), which takes only two shears that round.
 test "a map's best column may not be one of its shortest" {
   expect plan_of(3.7, 1.8, 1.5, 1.0).max_error() == 1.1181
