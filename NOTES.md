@@ -1,9 +1,9 @@
 # Notes
 
 ## Open questions about the spec
-- **May `BadMap` gain cases?** A bad pivot or target has to be a bad map with its own reason, and
-  existing programs have to work unchanged. We added `bad_pivot` and `bad_target`. So a program that
-  matches on all of `BadMap`'s cases, with no `else`, needs an arm for them before it compiles again.
+- **What if a cell lands outside the canvas?** The ticket on canvases doesn't say. Cropping would
+  lose that cell, against rules 1 and 2, so we refuse the whole move with `OffCanvas`, which names
+  the cell and where it would land. If you want cropping, it could be a call of its own.
 
 ## Rules that must always hold
 1. No two of my cells ever land on the same place, and none is lost or made up.
@@ -18,12 +18,15 @@
 6. Of the factorings that are tried, I get the one with the smallest stated distance. Only the
    fractions of the pivot and target play a part in that choice.
 7. A grid gives back the values that I put in, each in its place.
-8. A moved grid gets the smallest frame, and is too large only if that frame is.
+8. Without a canvas, a moved grid gets the smallest frame, and is too large only if that frame is.
 9. My sprite comes out the same wherever it sits. Moving its cells and the pivot by the same whole
    amount changes no destination. Moving the target by a whole amount moves every destination by
    just that, unless it would overflow.
 10. If a rotation's pivot and target are both centers, or both corners, cells that are opposite each
     other about the pivot land opposite each other about the target.
+11. A grid that I've moved onto a canvas has that canvas as its frame, and each cell in it is where
+    the plan sends it. A place that no cell reaches is a hole.
+12. A canvas changes no cell's place or value. It doesn't shift, center or scale anything.
 
 ## Other rules that a user would notice
 - Coordinates have 32 bits. An angle or a matrix in 64-bit floats can't place a wider one to within
@@ -57,5 +60,10 @@
   the matrix skews, its inverse may not take a cell to the nearest place at all.
 - If the pivot and target are centers, a shear rounds halves away from zero, so under any matrix a
   shape that's symmetric about the pivot comes out symmetric about the target.
-- A moved grid's frame drops any empty border, so a round trip restores the cells but not such a
-  border. A grid with no cells moves to a frame of 0 by 0 at (0, 0).
+- Without a canvas, a moved grid's frame drops any empty border, so a round trip restores the cells
+  but not such a border, and a grid with no cells moves to a frame of 0 by 0 at (0, 0).
+- The limit on a moved grid's places applies to its canvas, however few cells there are. If several
+  things are wrong, a canvas that's too large is reported first, then a cell that would overflow,
+  then a cell that would land outside the canvas. Holes may land anywhere.
+- A kind of failure may gain reasons, even though a program that lists them all then has to list the
+  new ones.
