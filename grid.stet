@@ -27,7 +27,7 @@ BadGrid is Shown {
   }
 }
 
-// The moved cells would need a frame of this size, which has more places than max_area allows.
+// The moved grid would have a frame of this size, which has more places than max_area allows.
 pub data TooLarge { width: Size, height: Size }
 
 TooLarge is Shown {
@@ -36,6 +36,16 @@ TooLarge is Shown {
   }
 }
 
+// The cell at `from` would land at `to`, which is outside the canvas.
+pub data OffCanvas { from: Point, to: Point }
+
+OffCanvas is Shown {
+  fn text(self) -> Text {
+    "the cell at ({@from.x}, {@from.y}) would land outside the canvas, at ({@to.x}, {@to.y})"
+  }
+}
+
+const default_max_area = 1 << 30
 const origin = Point { x: 0, y: 0 }
 const empty_frame = Frame { left: 0, top: 0, width: 0, height: 0 }
 
@@ -106,7 +116,7 @@ pub fn Grid.values<T: Owned + Copy>(self, background: T) -> List<T> {
 //
 // Empty places take memory too, and a steep shear or a long thin grid makes a great many. So this
 // fails if the new frame would have more than max_area places. Plan.move_cells has no such limit.
-pub fn Grid.moved_by(take self, plan: Plan, max_area: Size = 1 << 30) -> Grid<T>
+pub fn Grid.moved_by(take self, plan: Plan, max_area: Size = default_max_area) -> Grid<T>
     fails Overflow | TooLarge {
   claim (fails Overflow) == any from: Point {
     (old self).get(from) is not none and plan.destination(from) is none
@@ -152,16 +162,36 @@ pub fn Grid.moved_by(take self, plan: Plan, max_area: Size = 1 << 30) -> Grid<T>
   targets = @targets(plan)
   frame = frame_around(targets)
   proof frame_is_needed(before, plan, targets, frame)
-  if i128(frame.width) * frame.height > max_area {
-    fail TooLarge { width: frame.width, height: frame.height }
-  }
-
+  frame.check_area(max_area)
   proof targets_differ(before, plan, targets)
   proof targets_have_sources(before, plan, targets)
   Grid { frame: _, slots } = take self
   moved = Grid { frame, slots: scattered(slots, targets, frame) }
   proof only_targets_are_filled(before.slots, targets, moved)
   moved
+}
+
+// Moves every cell, into a grid whose frame is the canvas. That's in the coordinates where the
+// cells land, and shifts nothing. No cell is cropped: if one would land outside it, all are
+// refused.
+//
+// A canvas with more than max_area places is refused before any cell is looked at.
+pub fn Grid.moved_onto(
+  take self,
+  plan: Plan,
+  canvas: Frame,
+  max_area: Size = default_max_area,
+) -> Grid<T> fails Overflow | TooLarge | OffCanvas {
+  canvas.check_area(max_area)
+  targets = @targets(plan)
+  for index, target in targets {
+    if target is some(to) and not canvas.has(to) {
+      fail OffCanvas { from: @frame.place_at(index), to }
+    }
+  }
+
+  Grid { frame: _, slots } = take self
+  Grid { frame: canvas, slots: scattered(slots, targets, canvas) }
 }
 
 // Where the cell in each slot goes.
@@ -236,6 +266,14 @@ pub fn Frame.has(self, place: Point) -> Bool {
 pub fn Frame.middle(self) -> Position {
   if @width == 0 or @height == 0 { return Position { x: F64(@left), y: F64(@top) } }
   Position { x: F64(@left) + F64(@width - 1) / 2.0, y: F64(@top) + F64(@height - 1) / 2.0 }
+}
+
+fn Frame.check_area(self, max_area: Size) fails TooLarge {
+  if i128(@width) * @height > max_area { fail TooLarge { width: @width, height: @height } }
+}
+
+fn Frame.place_at(self, index: Int) -> Point {
+  Point { x: i32(@left + index % @width), y: i32(@top + index / @width) }
 }
 
 fn Frame.index(self, place: Point) -> Int {

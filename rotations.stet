@@ -19,3 +19,4 @@ pub type BadMap = matrix.BadMap
 pub type BadGrid = grid.BadGrid
 pub type Overflow = plan.Overflow
 pub type TooLarge = grid.TooLarge
+pub type OffCanvas = grid.OffCanvas
