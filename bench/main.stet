@@ -38,6 +38,12 @@ fn main() -> u8 {
     return 1
   }
 
+  framed = timed("rotating them onto a canvas", () => picture.moved_onto(spin, canvas: spun.frame))
+  if framed.moved_onto(spin.inverse(), canvas: picture.frame).values(background: 0) != pixels {
+    Log.line("the cells didn't come back from the canvas")
+    return 1
+  }
+
   labels = Map.of(
     List.filled_by(1_000_000, i => i),
     i => (Point { x: i32(i % 1000), y: i32(i / 1000) }, i),
