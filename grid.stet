@@ -172,8 +172,7 @@ pub fn Grid.moved_by(take self, plan: Plan, max_area: Size = default_max_area) -
 }
 
 // Moves every cell, into a grid whose frame is the canvas. That's in the coordinates where the
-// cells land, and shifts nothing. No cell is cropped: if one would land outside it, all are
-// refused.
+// cells land, and shifts nothing. If a cell would land outside it, all are refused.
 //
 // A canvas with more than max_area places is refused before any cell is looked at.
 pub fn Grid.moved_onto(
@@ -182,6 +181,43 @@ pub fn Grid.moved_onto(
   canvas: Frame,
   max_area: Size = default_max_area,
 ) -> Grid<T> fails Overflow | TooLarge | OffCanvas {
+  claim succeeds == (canvas.area() <= max_area and (old self).fits(canvas, plan))
+  claim (fails TooLarge) == (canvas.area() > max_area)
+  claim if fails TooLarge { width, height } { (width, height) == (canvas.width, canvas.height) }
+  claim (fails Overflow)
+    == (canvas.area() <= max_area and any from: Point {
+      (old self).get(from) is not none and plan.destination(from) is none
+    })
+
+  claim if fails Overflow { from } {
+    (old self).get(from) is not none and plan.destination(from) is none
+  }
+
+  claim if fails OffCanvas { from, to } {
+    (old self).get(from) is not none and plan.destination(from) == to and not canvas.has(to)
+  }
+
+  // Every cell arrives where the plan sends it, and the rest of the canvas is holes.
+  claim if succeeds { result.frame == canvas }
+  claim if succeeds {
+    every from: Point {
+      if (old self).get(from) is not none {
+        plan.destination(from) is some(to) and identical(result.get(to), (old self).get(from))
+      }
+    }
+  }
+
+  claim if succeeds {
+    every to: Point {
+      if result.get(to) is not none {
+        any from: Point {
+          (old self).get(from) is not none and plan.destination(from) == to
+        }
+      }
+    }
+  }
+
+  spec before = self
   canvas.check_area(max_area)
   targets = @targets(plan)
   for index, target in targets {
@@ -190,8 +226,12 @@ pub fn Grid.moved_onto(
     }
   }
 
+  proof targets_differ(before, plan, targets)
+  proof targets_have_sources(before, plan, targets)
   Grid { frame: _, slots } = take self
-  Grid { frame: canvas, slots: scattered(slots, targets, canvas) }
+  moved = Grid { frame: canvas, slots: scattered(slots, targets, canvas) }
+  proof only_targets_are_filled(before.slots, targets, moved)
+  moved
 }
 
 // Where the cell in each slot goes.
@@ -273,6 +313,10 @@ fn Frame.check_area(self, max_area: Size) fails TooLarge {
 }
 
 fn Frame.place_at(self, index: Int) -> Point {
+  proved require 0 <= index < @area()
+
+  claim @has(result) and @position(result) == index
+
   Point { x: i32(@left + index % @width), y: i32(@top + index / @width) }
 }
 

@@ -2,7 +2,7 @@
 // can't import this file. A generic function's claims are only proved for the types that something
 // gives it, so these calls also get the claims on maps and grids proved for Text.
 
-import ./grid { Grid, every_position_has_a_place, inner_frames_are_smaller }
+import ./grid { Frame, Grid, every_position_has_a_place, inner_frames_are_smaller }
 import ./matrix { Matrix, is_turn_by }
 import ./plan { Plan, is_nearest_to_turned, keeps_apart, moves_alike, moves_all_back, moves_back }
 import ./position { Position }
@@ -189,6 +189,42 @@ pub fn the_inverse_restores_a_picture(
   prove restored.get(corner) is not none and restored.get(last) is not none
   proof every_position_has_a_place(picture.frame)
   restored.frame == picture.frame and restored.values(background) == pixels
+}
+
+// Each place holds what it would without the canvas, even a place outside it.
+pub fn a_canvas_changes_no_cell(
+  plan: Plan,
+  grid: Grid<Text>,
+  canvas: Frame,
+  max_area: Size,
+  place: Point,
+) -> Bool {
+  claim succeeds and result
+
+  framed = grid.moved_onto(plan, canvas, max_area) catch _ { return true }
+  proof inner_frames_are_smaller(canvas)
+  grid.moved_by(plan, max_area).get(place) == framed.get(place)
+}
+
+// With its first frame as the canvas, a grid comes back whole, with any holes and empty border.
+pub fn the_inverse_restores_a_frame(
+  plan: Plan,
+  grid: Grid<u32>,
+  canvas: Frame?,
+  max_area: Size,
+  place: Point,
+) -> Bool {
+  claim succeeds and result
+
+  moved = match canvas {
+    some(frame) => grid.moved_onto(plan, frame, max_area) catch _ { return true }
+    none => grid.moved_by(plan, max_area) catch _ { return true }
+  }
+
+  back = plan.inverse()
+  proof moves_all_back(plan, back)
+  restored = moved.moved_onto(back, grid.frame, max_area: grid.frame.width * grid.frame.height)
+  restored.frame == grid.frame and restored.get(place) == grid.get(place)
 }
 
 pub fn a_grid_gives_back_its_values(
