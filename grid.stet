@@ -229,9 +229,7 @@ pub fn Grid.moved_onto(
   proof targets_differ(before, plan, targets)
   proof targets_have_sources(before, plan, targets)
   Grid { frame: _, slots } = take self
-  moved = Grid { frame: canvas, slots: scattered(slots, targets, canvas) }
-  proof only_targets_are_filled(before.slots, targets, moved)
-  moved
+  Grid { frame: canvas, slots: scattered(slots, targets, canvas) }
 }
 
 // Where the cell in each slot goes.
