@@ -7,7 +7,7 @@ gets a place of its own, and can move back.
 Add it to a Stet program with `stet add DIR local/rotations`, where DIR is this folder.
 
 ```stet
-import local/rotations { Grid, Matrix, Plan, Point, Position }
+import local/rotations { Frame, Grid, Matrix, Plan, Point, Position }
 
 fn main() {
   // This sprite is 4 by 4, so its middle is (1.5, 1.5), which lies between cells.
@@ -22,6 +22,18 @@ fn main() {
 
   restored = turned.moved_by(plan.inverse())
   Console.print("{restored.values('.') == sprite.values('.')}")  // true
+
+  // On a canvas, it has the frame that you choose at every angle, with holes around it.
+  framed = sprite.moved_onto(plan, canvas: Frame { left: -2, top: -1, width: 8, height: 6 })
+  for row in framed.values(background: '.').chunks(framed.frame.width) {
+    // ........ ...eab.. .mifgc.. ..njkhd. ..opl... ........
+    Console.print(row.map(letter => "{letter}").join(""))
+  }
+
+  // With its first frame as the canvas, it fits its old slot, even if it had an empty border.
+  put_back = framed.moved_onto(plan.inverse(), canvas: sprite.frame)
+  Console.print("{put_back.frame == sprite.frame}")  // true
+  Console.print("{put_back.values('.') == sprite.values('.')}")  // true
 
   // This turns it about a hinge on its left edge, and puts the hinge somewhere else.
   hinge = Position { x: -0.5, y: 1.5 }
@@ -52,12 +64,18 @@ pivot defaults to (0, 0), and the target to the pivot.
 | `plan.move_points(set)`, `plan.move_cells(map)` | Moves a Set of places, or a Map from places to values of any type. |
 | `Grid.of(values, width, corner)` | Makes a grid from its rows. `Grid.with_holes` takes optional values. |
 | `grid.moved_by(plan)` | Moves a grid into the smallest frame that holds its cells. |
+| `grid.moved_onto(plan, canvas)` | Moves a grid into exactly that `Frame`, which is in the coordinates where the cells land. A place that no cell reaches is a hole. |
 | `grid.frame`, `grid.get(point)`, `grid.values(background)` | Reads a grid. |
 | `grid.frame.middle()` | The pivot about which a grid turns in place. |
 
 Coordinates are `i32`s, and a move that would overflow one fails with `Overflow`. A bad angle,
-matrix, pivot or target fails with `BadMap`, and a bad grid with `BadGrid`. `moved_by` fails with
-`TooLarge` if the new frame would have more than 2^30 places, which its `max_area` parameter changes.
+matrix, pivot or target fails with `BadMap`, and a bad grid with `BadGrid`. `moved_by` and
+`moved_onto` fail with `TooLarge` if the new frame would have more than 2^30 places, which their
+`max_area` parameter changes.
+
+A canvas never crops. If a cell would land outside it, `moved_onto` fails with `OffCanvas`, which
+says which cell and where. Like any `Frame`, a canvas has to lie within the range of coordinates, and
+making one that reaches past it panics.
 
 A move that fails drops the values that it was given, which matters if they can't be copied. To be
 sure of keeping those, try the move first on their places alone, or on a grid of stand-ins.
@@ -68,8 +86,8 @@ sure of keeping those, try the move first on their places alone, or on a grid of
 
 The demo turns a sprite of odd size and one of even size about their middles, by a plan and by plain
 rounding. On one core, planning a rotation takes about 0.1 ms, or 0.16 ms if the pivot or target has
-a fraction. Moving a grid takes about 30 ns a cell, or half a second for 4096 by 4096. While it's
-moved, a grid needs 12 bytes of scratch space for each place.
+a fraction. Moving a grid takes about 30 ns a cell, or half a second for 4096 by 4096, with or without
+a canvas. While it's moved, a grid needs 12 bytes of scratch space for each place.
 
 ## What's proved
 These hold for every call that returns. proved.stet has the rules that span several calls.
@@ -79,6 +97,7 @@ These hold for every call that returns. proved.stet has the rules that span seve
 - **The inverse restores everything.** It accepts every cell, set, map or grid that the plan has
   moved, and puts it back exactly. A grid needs no more `max_area` on the way back than it had to
   begin with. A picture with at least one pixel, and no holes, gets back its frame and its `values`.
+  With its first frame as the canvas, any grid gets back that frame, and each cell and hole in it.
 - **A sprite comes out the same wherever it sits.** If a cell and the pivot move by exactly the same
   whole amount, the cell lands where it did, or is still refused. If the target moves by exactly a
   whole amount, so does each destination, and it's refused only if that takes it out of range.
@@ -99,9 +118,14 @@ These hold for every call that returns. proved.stet has the rules that span seve
   how well each is fitted to those fractions, is only tested.
 - **Overflow is refused.** A cell is refused exactly when its destination doesn't fit in an `i32`, or
   a place on its way doesn't fit in 64 bits. A set, a map or a grid fails with `Overflow` exactly
-  when one of its cells is refused, and names such a cell.
-- **A moved grid gets the smallest frame that holds its cells.** If no cell is refused, it fails with
-  `TooLarge` exactly when that frame has more than `max_area` places, and reports that frame's size.
+  when one of its cells is refused, and names such a cell. Only a canvas that's too large comes first.
+- **Without a canvas, a moved grid gets the smallest frame that holds its cells.** If no cell is
+  refused, it fails with `TooLarge` exactly when that frame has more than `max_area` places, and
+  reports that frame's size.
+- **A grid that's moved onto a canvas has that frame, and the same cells as it would without one.**
+  The move succeeds exactly when the canvas has at most `max_area` places and every cell lands on it.
+  It fails with `TooLarge` exactly when the canvas has more, and reports the canvas's size. An
+  `OffCanvas` names a cell that would land outside it, and where.
 - **A grid holds what it was given.** `Grid.of` and `Grid.with_holes` put the values in rows from the
   corner, and fail exactly when the rows are ragged or out of range. `get` and `values` read them
   back, with the background in the holes.
