@@ -90,35 +90,51 @@ a fraction. Moving a grid takes about 30 ns a cell, or half a second for 4096 by
 a canvas. While it's moved, a grid needs 12 bytes of scratch space for each place.
 
 ## What's proved
-These hold for every call that returns. proved.stet has the rules that span several calls.
+These hold for every call that returns. proved.stet has the rules that span several calls. The rules
+on maps and grids are proved for Text values, and those on grids for `u32` too. Other types run the
+same code, but have no proof of their own.
 
-- **No two cells land together,** whatever the pivot and target. A moved set, map or grid has each
-  cell where `move` sends it, with its value, and has no others. A set or a map keeps its order.
+Of every plan, including an inverse:
+
+- **No two cells land together.** A moved set, map or grid has each cell where `move` sends it, with
+  its value, and has no others. A set or a map keeps its order.
 - **The inverse restores everything.** It accepts every cell, set, map or grid that the plan has
-  moved, and puts it back exactly. A grid needs no more `max_area` on the way back than it had to
-  begin with. A picture with at least one pixel, and no holes, gets back its frame and its `values`.
-  With its first frame as the canvas, any grid gets back that frame, and each cell and hole in it.
-- **A sprite comes out the same wherever it sits.** If a cell and the pivot move by exactly the same
-  whole amount, the cell lands where it did, or is still refused. If the target moves by exactly a
-  whole amount, so does each destination, and it's refused only if that takes it out of range.
-- **Quarter turns never tear a picture.** About any pivot and target, each cell goes to the place
-  nearest its ideal position, with halves going to the greater coordinate, and is refused only if
-  that's out of range. With no pivot or target, the plan and its inverse both state 0. The proof
-  covers the four matrices, and each angle that std's `floor_mod` reduces to 0, 90, 180 or 270. That
-  it does so is proved for the multiples of 90 from -360 to 360, and only tested beyond them.
+  moved, and puts each cell back exactly. For a grid, a `max_area` as large as its first frame is
+  always enough. With that frame as the canvas, it gets back its holes and its border too. A picture
+  with at least one pixel and no holes gets its frame back even without a canvas.
 - **Every cell lands within `plan.max_error()` of its ideal position,** anywhere in the range of
-  coordinates. The claim uses the exact values of the floats in the plan's matrix, pivot and target,
-  which are the ones that it was given. Two links are checked at run time, as the next section says.
-- **An inverse plan's matrix is the inverse of the plan's,** exactly so if the determinant is exactly
-  1 or -1. Otherwise it's the true inverse times the size of the determinant. Its pivot and target
-  are the plan's, swapped.
-- **The smallest bound wins.** Of the factorings that are tried, none would state a smaller
-  distance, or the same one in fewer steps. They're compared for just the fractions of the pivot and
-  target, and a whole matrix keeps the factoring that wins about (0, 0). Which ones are tried, and
-  how well each is fitted to those fractions, is only tested.
+  coordinates. That position is worked out, with no rounding, from the plan's matrix, pivot and
+  target, which are the ones that you gave. This relies on the two checks in the next section.
+- **An inverse plan has the inverse matrix,** and the pivot and target swapped. If the determinant
+  isn't exactly 1 or -1, that matrix is the true inverse times the size of the determinant.
 - **Overflow is refused.** A cell is refused exactly when its destination doesn't fit in an `i32`, or
   a place on its way doesn't fit in 64 bits. A set, a map or a grid fails with `Overflow` exactly
-  when one of its cells is refused, and names such a cell. Only a canvas that's too large comes first.
+  when one of its cells is refused, and names such a cell. But if a canvas is too large as well, the
+  failure is `TooLarge`.
+
+Of a plan from `Plan.of` or `Plan.rotation`:
+
+- **A sprite comes out the same wherever it sits.** If a cell and the pivot move by exactly the same
+  whole amount, and the target stays put, the cell lands where it did, or is still refused. If the
+  target moves by exactly a whole amount, so does each destination, unless that takes it out of
+  range. A target that you leave out moves with the pivot.
+- **Quarter turns never tear a picture.** About any pivot and target, each cell goes to the place
+  nearest its ideal position, with halves going to the greater coordinate, and is refused only if
+  that's out of range. With no pivot or target, the plan and its inverse both state 0. This is proved
+  for the four matrices and the multiples of 90 from -360 to 360, and only tested for larger angles.
+- **Of the factorings that are tried, the smallest bound wins,** and then the fewest steps. They're
+  compared with the whole parts of the pivot and target left out, and for a matrix of whole numbers,
+  about (0, 0). Which ones are tried, and how well each is fitted to the pivot and target, is only
+  tested. One that isn't tried may do better.
+
+Those three don't cover an inverse plan, which just retraces the steps. It may take a half to the
+lesser coordinate, and for a skewed matrix its `max_error` can be far larger than the plan's.
+
+Of grids:
+
+- **A grid holds what it was given.** `Grid.of` and `Grid.with_holes` put the values in rows from the
+  corner, and fail exactly when the rows are ragged or out of range. `get` and `values` read them
+  back, and `values` puts the background in the holes.
 - **Without a canvas, a moved grid gets the smallest frame that holds its cells.** If no cell is
   refused, it fails with `TooLarge` exactly when that frame has more than `max_area` places, and
   reports that frame's size.
@@ -126,12 +142,6 @@ These hold for every call that returns. proved.stet has the rules that span seve
   The move succeeds exactly when the canvas has at most `max_area` places and every cell lands on it.
   It fails with `TooLarge` exactly when the canvas has more, and reports the canvas's size. An
   `OffCanvas` names a cell that would land outside it, and where.
-- **A grid holds what it was given.** `Grid.of` and `Grid.with_holes` put the values in rows from the
-  corner, and fail exactly when the rows are ragged or out of range. `get` and `values` read them
-  back, with the background in the holes.
-
-The claims on maps and grids are generic, and are proved for the types of value that this package
-gives them, which include Text for both and `u32` for grids.
 
 ## What's checked at run time
 The error bound is proved in exact integers, and then floats take its square root and round it up.
@@ -145,8 +155,8 @@ numbers, and would panic if it dropped anything else. That neither happens is on
 - Which other matrices are accepted, `determinant` and `normalized`, and that planning always ends
   without a panic.
 - That the best of the factorings in NOTES.md is among those tried, and that its bound isn't loose.
-  For that, the stated distance is compared with a model that tries all the whole shears that could
-  win, for maps that stretch up to 50 times.
+  For that, the stated distance is compared with a model, for maps that stretch up to 50 times. Like
+  the package, the model only tries whole shears before the ones that round.
 - How small the stated distance is: under 1.12 for rotations, and just the cells' common miss for
   whole matrices, including quarter turns that have a pivot or a target.
 - That whole matrices other than quarter turns take each cell to the nearest place.
