@@ -899,3 +899,36 @@ test "under any plan, a canvas holds just what a map of the cells moves to, or n
   expect restored.frame == grid.frame
   for from in places_of(grid.frame) { expect restored.get(from) == grid.get(from) }
 }
+
+test "a hair off a quarter turn, an oblong sprite isn't torn" {
+  grid = grid_of(["abc", "def"])
+  degrees = each(90.0000000001, 90.0000025, 90.00009, 89.99991)
+  plan = Plan.rotation(degrees, pivot: grid.frame.middle())
+  turned = grid.moved_by(plan)
+  expect rows_of(turned) == ["da", "eb", "fc"] and turned.frame == frame(1, 0, 2, 3)
+  expect plan.max_error() <= 0.721
+  restored = turned.moved_by(plan.inverse())
+  expect restored.frame == grid.frame and rows_of(restored) == ["abc", "def"]
+}
+
+test "nor is a square one that turns about the middle of an edge" {
+  hinge = position(7.5, 15.0)
+  (plan, exact) = (Plan.rotation(270.0000007, hinge), Plan.rotation(270.0, hinge))
+  expect [at(0, 0), at(15, 0), at(0, 15), at(15, 15)].map(from => plan.move(from))
+    == [at(-7, 23), at(-7, 8), at(8, 23), at(8, 8)]
+
+  for from in places_of(frame(0, 0, 16, 16)) { expect plan.move(from) == exact.move(from) }
+}
+
+test "near the pivot it's a quarter turn, and far away it follows the angle" {
+  (degrees, target) = (360.00001, position(0.5, 0.5))
+  plan = Plan.rotation(degrees, origin, target)
+  expect [at(0, 0), at(2048, -2048), at(-2048, 2048)].map(from => plan.move(from))
+    == [at(1, 1), at(2049, -2047), at(-2047, 2049)]
+
+  far = at(2_000_000_000, 0)
+  expect plan.move(far).y is 349 | 350
+  expect miss(textbook_rotation(degrees), far, plan.move(far), origin, target)
+    <= plan.max_error()
+    <= 0.7172
+}
