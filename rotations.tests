@@ -932,3 +932,43 @@ test "near the pivot it's a quarter turn, and far away it follows the angle" {
     <= plan.max_error()
     <= 0.7172
 }
+
+// Up to 0.0001 degrees either way, with the limit and the slightest as likely as any.
+fn some_hair(edit rng: random.Rng) -> F64 {
+  part = [1.0, rng.float(), rng.float().ldexp(-rng.below(40))][rng.below(3)]
+  F64(rng.below(2) * 2 - 1) * 0.0001 * part
+}
+
+// The cells at the edges and the middle of the square that's within 2,048 of a pivot, and others.
+fn cells_around(pivot: Position, edit rng: random.Rng) -> List<Point> {
+  (xs, ys) = (lines_around(pivot.x, edit rng), lines_around(pivot.y, edit rng))
+  xs.flat_map(x => ys.map(y => at(x, y)))
+}
+
+fn lines_around(coordinate: F64, edit rng: random.Rng) -> List<i32> {
+  (above, below) = (ceiling(coordinate), -ceiling(-coordinate))
+  lines = [above - 2048, below - 1, below, above + 1, below + 2048, above - 2048 + rng.below(4096)]
+  lines.filter_map(line => i32.of(line))
+}
+
+test "within 0.0001 degrees of a quarter turn, cells near the pivot land as they do for it" (
+  seed: u32,
+) {
+  var rng = random.new(seed)
+  for _ in 0..10 {
+    (pivot, target) = (some_position(edit rng), some_position(edit rng))
+    quarter = 90.0 * F64(rng.below(17) - 8)
+    (degrees, aside) = (quarter + some_hair(edit rng), rng.float() * 360.0)
+    exact = Plan.rotation(quarter, pivot, target)
+    cells = cells_around(pivot, edit rng)
+
+    // A caller's own matrix may have noise in its last bits, as this product does.
+    turns = product(textbook_rotation(aside), textbook_rotation(degrees - aside))
+    for plan in [Plan.rotation(degrees, pivot, target), Plan.of(turns, pivot, target)] {
+      for from in cells { expect landing(plan, from) == landing(exact, from) }
+    }
+
+    plan = Plan.rotation(degrees, pivot, target)
+    check_rules(plan, Matrix.rotation(degrees), cells + sample_points(seed), pivot, target)
+  }
+}
