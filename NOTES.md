@@ -16,7 +16,8 @@
    target + matrix × (cell − pivot), by the exact values of those floats.
 5. A cell whose coordinates would overflow is refused, and never wraps around.
 6. Of the factorings that are tried, I get the one with the smallest stated distance. Only the
-   fractions of the pivot and target play a part in that choice.
+   fractions of the pivot and target play a part in that choice. Where rule 13 applies, only those
+   that keep it are tried.
 7. A grid gives back the values that I put in, each in its place.
 8. Without a canvas, a moved grid gets the smallest frame, and is too large only if that frame is.
 9. My sprite comes out the same wherever it sits. Moving its cells and the pivot by the same whole
@@ -27,6 +28,8 @@
 11. A grid that I've moved onto a canvas has that canvas as its frame, and each cell in it is where
     the plan sends it. A place that no cell reaches is a hole.
 12. A canvas changes no cell's place or value. It doesn't shift, center or scale anything.
+13. Within 0.0001 degrees of a quarter turn, my cells within 2,048 of the pivot on each axis land
+    just where that quarter turn puts them.
 
 ## Other rules that a user would notice
 - Coordinates have 32 bits. An angle or a matrix in 64-bit floats can't place a wider one to within
@@ -35,6 +38,8 @@
   several things are wrong, the angle or matrix is reported first, then the pivot, then the target.
 - A reflection counts as preserving area. Turns and shears can't make one, so its plan has an exact
   mirror step before them.
+- For rule 13, a matrix is a rotation if xx is within 1e-13 of yy, and xy of -yx. Its angle may pass
+  the limit by 1e-13 radians, so that 90.0001 counts. A slight shear or squeeze isn't a rotation.
 - The factorings that are tried are whole shears, then up to three shears that may round, and then a
   quarter turn. Whole shears between or after the rounded ones aren't searched for, though they can
   do up to 17% better: (0.5, 0.05, -0.1, 1.99) states 1.5444, and could state 1.2904. If a map

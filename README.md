@@ -68,6 +68,11 @@ pivot defaults to (0, 0), and the target to the pivot.
 | `grid.frame`, `grid.get(point)`, `grid.values(background)` | Reads a grid. |
 | `grid.frame.middle()` | The pivot about which a grid turns in place. |
 
+A rotation within 0.0001 degrees of a multiple of 90, as a right angle in 32-bit radians is, doesn't
+tear a sprite. Each cell that's within 2,048 of the pivot on each axis lands just where that multiple
+puts it, whether you give an angle or a matrix. The ideal positions still follow the angle that you
+gave, and the plan may state up to 0.01 more than the smallest distance.
+
 Coordinates are `i32`s, and a move that would overflow one fails with `Overflow`. A bad angle,
 matrix, pivot or target fails with `BadMap`, and a bad grid with `BadGrid`. `moved_by` and
 `moved_onto` fail with `TooLarge` if the new frame would have more than 2^30 places, which their

@@ -9,7 +9,7 @@ import ./steps { Fraction, Slope, Step, Wide, has_no_shift, is_lone_turn, scale 
 const slope_noise = 1e-12
 
 // A difference this large adds up to half a cell, which is what it costs to round one shear.
-const break_even = 0.5 / F64(1 << 31)
+pub const break_even = 0.5 / F64(1 << 31)
 
 // The most times that a detour takes one column from the other. That's as far as it could need to
 // go if the matrix stretches nothing by more than 50 times. Beyond that there are too many to try.
@@ -187,8 +187,7 @@ fn shears_and_turn(matrix: Matrix, noise: F64) -> List<List<Step>> {
       found.push(moving([:slide_columns(first), :slide_rows(middle), :slide_columns(last)]) + turn)
     }
 
-    // This is what's left for the shears if one more quarter follows them.
-    rest = Matrix { xx: rest.yx, xy: rest.yy, yx: -rest.xx, yy: -rest.xy }
+    rest = rest.before_quarter()
   }
 
   found

@@ -214,6 +214,32 @@ fn with_offset(form: Form, count: Integer, finer: Places) -> Form {
   Form { per_x: form.per_x.shl(finer), per_y: form.per_y.shl(finer), offset }
 }
 
+// A rotation as a slight one, whose matrix has these entries off its diagonal, and then a turn.
+pub data NearTurn { xy: F64, yx: F64, quarters: Int } where 0 <= quarters < 4
+
+// Returns none unless it's a rotation that misses a quarter turn, by at most 0.0001 degrees.
+internal fn Matrix.near_turn(self) -> NearTurn? {
+  claim if @is_whole() { result is none }
+
+  noise = 1e-13  // A caller's matrix may be a product of many others.
+  if @is_whole() or (@xx - @yy).abs() > noise or (@xy + @yx).abs() > noise { return none }
+  var rest = self
+  for quarters in 0..4 {
+    if rest.xx > 0.0 and rest.yx.abs() <= radians(0.0001) + noise {
+      return NearTurn { xy: rest.xy, yx: rest.yx, quarters }
+    }
+
+    rest = rest.before_quarter()
+  }
+
+  none
+}
+
+// What's left for other steps to do if a quarter turn follows them.
+internal fn Matrix.before_quarter(self) -> Matrix {
+  Matrix { xx: @yx, xy: @yy, yx: -@xx, yy: -@xy }
+}
+
 internal fn Matrix.is_whole(self) -> Bool {
   claim every quarters in 0..4 {
     if @is_turn(quarters) { result }

@@ -8,7 +8,7 @@ import ./exact { exact_value, is_nearest, one }
 import ./factor { factorings }
 import ./matrix { BadMap, Matrix, bound_carries_over, is_turn_by, lands_on_a_column }
 import ./position { Parts, Position, Spot, keeps_fractions, origin, origin_has_no_parts }
-import ./route { Route, aimed }
+import ./route { Route, aimed, steady_routes }
 import ./steps {
   Point, Slope, Step, Stop, are_inverses, destination, has_no_shift, inverse, inverse_restores,
   is_lone_turn, move, never_collide, point_at, scale, turned,
@@ -75,7 +75,7 @@ pub fn Plan.of(matrix: Matrix, pivot: Position = origin, target: Position? = non
 
   landing = target else pivot
   if problem(matrix, pivot, landing) is some(reason) { fail reason }
-  if pivot.is_origin() and landing.is_origin() {
+  if pivot.is_origin() and landing.is_origin() and matrix.near_turn() is none {
     plan = about_origin(matrix)
     proof origin_has_no_parts()
     spec route = Route { steps: plan.steps, shift: Stop { x: 0, y: 0 } }
@@ -127,7 +127,9 @@ fn about_origin(matrix: Matrix) -> Plan {
 fn best_route(matrix: Matrix, pivot: Spot, target: Spot) -> Route {
   proved require matrix.is_finite()
 
-  claim if pivot.is_zero() and target.is_zero() {
+  claim if matrix.near_turn() is some(near) {
+    is_least(result, steady_routes(near, pivot, target), matrix.ideal_about(pivot, target))
+  } else if pivot.is_zero() and target.is_zero() {
     result.steps == about_origin(matrix).steps and result.shift == Stop { x: 0, y: 0 }
   } else if matrix.is_whole() {
     aimed(about_origin(matrix).steps, pivot, target) == result
@@ -137,6 +139,12 @@ fn best_route(matrix: Matrix, pivot: Spot, target: Spot) -> Route {
 
   claim every quarters in 0..4 {
     if matrix.is_turn(quarters) { result.is_turn(quarters, pivot, target) }
+  }
+
+  // Other routes might state a little less, but could tear a picture whose ideal positions are
+  // near halves.
+  if matrix.near_turn() is some(near) {
+    return least(steady_routes(near, pivot, target), matrix.ideal_about(pivot, target))
   }
 
   if pivot.is_zero() and target.is_zero() {
@@ -403,9 +411,9 @@ spec fn Plan.follows(self, trip: Trip) -> Bool {
     }
 }
 
-// A plan about (0, 0) never calls best_route, so this spells out what that would return.
+// A plan about (0, 0) seldom calls best_route, so this spells out what that would return.
 spec fn route_for(matrix: Matrix, pivot: Spot, target: Spot) -> Route {
-  if pivot.is_zero() and target.is_zero() {
+  if pivot.is_zero() and target.is_zero() and matrix.near_turn() is none {
     Route { steps: about_origin(matrix).steps, shift: Stop { x: 0, y: 0 } }
   } else {
     best_route(matrix, pivot, target)

@@ -86,6 +86,34 @@ test "so it has for a target with fractions" {
   expect errors.min() != errors.max()
 }
 
+type Eighths = Int where 0 <= it < 8
+
+test "keeping a picture whole near a quarter turn adds at most 0.01 to the distance" (
+  eighths: [Eighths; 4],
+  thousandths: i16,
+  is_far: Bool,
+) {
+  hair = each(0.0001, 0.0001 * F64(2).pow(-F64(thousandths).abs() / 1000.0))
+  matrix = Matrix.rotation(90.0 * F64(eighths[0] - 4) + if thousandths < 0 { -hair } else { hair })
+  pivot = Position { x: F64(eighths[0]) / 8.0, y: F64(eighths[1]) / 8.0 }
+  near = Position { x: F64(eighths[2]) / 8.0, y: F64(eighths[3]) / 8.0 }
+  end = if is_far { at(2147483646, -2147483648) } else { at(0, 0) }
+  target = Position { x: near.x + F64(end.x), y: near.y + F64(end.y) }
+
+  best =
+    least(routes(matrix, pivot.spot(), near.spot()), matrix.ideal_about(pivot.spot(), near.spot()))
+  smallest = measured(matrix, best.between(at(0, 0), end), pivot, target).max_error()
+  expect Plan.of(matrix, pivot, target).max_error() <= smallest + 0.01
+}
+
+test "a greater angle, or a map that's not a rotation, still gets the smallest distance" {
+  half = Position { x: 0.5, y: 0.5 }
+  expect Plan.rotation(90.0001, target: half).max_error() == 0.7168
+  expect Plan.rotation(90.000101, target: half).max_error() == 0.7119
+  shear = Matrix { xx: 1.0, xy: 1e-6, yx: 0.0, yy: 1.0 }
+  expect Plan.of(shear, target: Position { x: 0.5, y: 0.0 }).max_error() == 0.5001
+}
+
 // After whole shears it's (1.9, -2, 0.5, 0), which takes only two shears that round.
 test "a map's best column may not be one of its shortest" {
   expect plan_of(3.7, 1.8, 1.5, 1.0).max_error() == 1.1181

@@ -970,5 +970,9 @@ test "within 0.0001 degrees of a quarter turn, cells near the pivot land as they
 
     plan = Plan.rotation(degrees, pivot, target)
     check_rules(plan, Matrix.rotation(degrees), cells + sample_points(seed), pivot, target)
+    (back, exactly_back) = (plan.inverse(), exact.inverse())
+    for to in cells_around(target, edit rng) {
+      expect landing(back, to) == landing(exactly_back, to)
+    }
   }
 }

@@ -6,11 +6,19 @@
 
 import big { Integer }
 import ./exact { is_nearest, places }
+import ./factor { break_even }
+import ./matrix { NearTurn }
 import ./position { Spot }
 import ./steps {
   Fraction, Point, Slope, Step, Stop, Wide, destination, is_lone_turn, last_stop, one_after_another,
   point_at, scale, turned,
 }
+
+// This many lines on each side of the pivot's cell stay still under a steady shear. That's one more
+// than is promised, so that the inverse plan has as many on each side of its own pivot.
+const steady_reach = 2049
+
+type Slight = Int where -scale / 1_000_000 <= it <= scale / 1_000_000
 
 // Some steps, and the shift that follows them.
 pub data Route { steps: List<Step>, shift: Stop }
@@ -48,6 +56,28 @@ pub fn aimed(factoring: [Step], pivot: Spot, target: Spot) -> Route? {
   x = try Wide.of(try nearest(target.x.sub(center.x)).to_int())
   y = try Wide.of(try nearest(target.y.sub(center.y)).to_int())
   Route { steps, shift: Stop { x, y } }
+}
+
+// The routes for a rotation that's a hair off a quarter turn. Near the pivot, each is just that
+// turn. Shears that only slide distant lines may come before it, to follow the angle out there.
+pub fn steady_routes(near: NearTurn, pivot: Spot, target: Spot) -> List<Route> {
+  turn: List<Step> = if near.quarters == 0 { [] } else { [:turn(near.quarters)] }
+  shift =
+    (aimed(turn, pivot, target) else panic("a turn leaves the pivot within a few cells")).shift
+
+  // From the goal, the turn and its shift would take the pivot right to the target.
+  unshifted = Spot { x: less_cells(target.x, shift.x), y: less_cells(target.y, shift.y) }
+  goal = if turn is [step] { after(unshifted, step.inverse()) } else { unshifted }
+  rows = steady(near.xy, pivot.y, goal.x.sub(pivot.x))
+  columns = steady(near.yx, goal.x, goal.y.sub(pivot.y))
+
+  // As in factor.stet, a slight enough slope may cost less to drop than to round.
+  [1.0, break_even, 1.0 / F64(scale)].map(least => {
+    var shears = List<Step>()
+    if rows.float().abs() >= least { shears.push(:slide_rows(rows)) }
+    if columns.float().abs() >= least { shears.push(:slide_columns(columns)) }
+    Route { steps: shears + turn, shift }
+  })
 }
 
 // All the steps for a pivot and a target that have the route's fractions and these whole parts.
@@ -104,6 +134,19 @@ fn about(slope: Slope, line: Integer, nudge: Integer) -> Slope? {
   Slope { ..even, offset: offset.to_int() else panic("it's at most half a cell") }
 }
 
+// A slight slope, with the offset that comes nearest to sliding this line by the nudge, of those
+// that leave every line near the pivot where it is.
+fn steady(steepness: F64, line: Integer, nudge: Integer) -> Slope {
+  // It's even, as in `about`.
+  half = Slight((steepness * F64(scale / 2)).to_int() else panic("it's slight"))
+  slope = Slope { whole: 0, fraction: 2 * half }
+  if half == 0 { return slope }
+  offset = nudge.sub(slide(slope, line)).mul_int(scale).shr(places).to_int()
+    else panic("it's about half a cell at most")
+  room = scale / 2 - 1 - slope.fraction.abs() * steady_reach
+  Slope { ..slope, offset: offset.clamp(-room, room) }
+}
+
 // Where the steps take a center, if those that round shear about it and don't nudge it.
 fn carried(center: Spot, steps: [Step]) -> Spot {
   var spot = center
@@ -142,6 +185,10 @@ fn nearest(length: Integer) -> Integer {
   claim is_nearest(result.value(), length.value())
 
   length.shr(places - 1).add_int(1).shr(1)
+}
+
+fn less_cells(length: Integer, cells: Int) -> Integer {
+  length.sub(Integer.from_int(cells).shl(places))
 }
 
 fn rounds(step: Step) -> Bool { step.max_rounding() > 0 }
