@@ -127,12 +127,15 @@ Of a plan from `Plan.of` or `Plan.rotation`:
   nearest its ideal position, with halves going to the greater coordinate, and is refused only if
   that's out of range. With no pivot or target, the plan and its inverse both state 0. This is proved
   for the four matrices and the multiples of 90 from -360 to 360, and only tested for larger angles.
+- **Nor does a rotation that's taken to be a hair off one.** About any pivot and target, each cell
+  within 2,048 of the pivot on each axis lands where that quarter turn puts it, or is refused by
+  both. Telling which angles and matrices are within 0.0001 degrees, and of which turn, is only tested.
 - **Of the factorings that are tried, the smallest bound wins,** and then the fewest steps. They're
   compared with the whole parts of the pivot and target left out, and for a matrix of whole numbers,
   about (0, 0). Which ones are tried, and how well each is fitted to the pivot and target, is only
   tested. One that isn't tried may do better.
 
-Those three don't cover an inverse plan, which just retraces the steps. It may take a half to the
+Those four don't cover an inverse plan, which just retraces the steps. It may take a half to the
 lesser coordinate, and for a skewed matrix its `max_error` can be far larger than the plan's.
 
 Of grids:
@@ -163,7 +166,8 @@ numbers, and would panic if it dropped anything else. That neither happens is on
   For that, the stated distance is compared with a model, for maps that stretch up to 50 times. Like
   the package, the model only tries whole shears before the ones that round.
 - How small the stated distance is: under 1.12 for rotations, and just the cells' common miss for
-  whole matrices, including quarter turns that have a pivot or a target.
+  whole matrices, including quarter turns that have a pivot or a target. Also that keeping a sprite
+  whole near a quarter turn adds at most 0.01.
 - That whole matrices other than quarter turns take each cell to the nearest place.
 - That a rotation between two centers or two corners is symmetric.
 - A frame's middle, and which reason a bad pivot or target is refused with.

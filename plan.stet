@@ -11,7 +11,7 @@ import ./position { Parts, Position, Spot, keeps_fractions, origin, origin_has_n
 import ./route { Route, aimed, steady_routes }
 import ./steps {
   Point, Slope, Step, Stop, are_inverses, destination, has_no_shift, inverse, inverse_restores,
-  is_lone_turn, move, never_collide, point_at, scale, turned,
+  is_lone_turn, last_stop, move, never_collide, point_at, scale, turned,
 }
 
 // A way to move every cell of the grid to a place of its own, near its ideal position, which is
@@ -53,6 +53,10 @@ pub fn Plan.rotation(degrees: F64, pivot: Position = origin, target: Position? =
     if is_turn_by(degrees, quarters) and succeeds { result.turns_to_nearest(quarters) }
   }
 
+  claim if succeeds and Matrix.rotation(degrees).near_turn() is some(near) {
+    result.turns_to_nearest_near_pivot(near.quarters)
+  }
+
   Plan.of(Matrix.rotation(degrees), pivot, target)
 }
 
@@ -71,6 +75,10 @@ pub fn Plan.of(matrix: Matrix, pivot: Position = origin, target: Position? = non
 
   claim every quarters in 0..4 {
     if matrix.is_turn(quarters) and succeeds { result.turns_to_nearest(quarters) }
+  }
+
+  claim if succeeds and matrix.near_turn() is some(near) {
+    result.turns_to_nearest_near_pivot(near.quarters)
   }
 
   landing = target else pivot
@@ -92,6 +100,7 @@ pub fn Plan.of(matrix: Matrix, pivot: Position = origin, target: Position? = non
   spec trip = Trip { start, route, end }
   prove plan.follows(trip)
   proof turns_land_nearest(plan, trip)
+  proof near_turns_land_nearest(plan, trip)
   plan
 }
 
@@ -140,6 +149,8 @@ fn best_route(matrix: Matrix, pivot: Spot, target: Spot) -> Route {
   claim every quarters in 0..4 {
     if matrix.is_turn(quarters) { result.is_turn(quarters, pivot, target) }
   }
+
+  claim if matrix.near_turn() is some(near) { result.is_steady(near.quarters, pivot, target) }
 
   // Other routes might state a little less, but could tear a picture whose ideal positions are
   // near halves.
@@ -373,6 +384,22 @@ pub spec fn Plan.turns_to_nearest(self, quarters: Int) -> Bool {
       }
     }
   }
+}
+
+// The same, for just the cells that are near the pivot.
+pub spec fn Plan.turns_to_nearest_near_pivot(self, quarters: Int) -> Bool {
+  every from: Point {
+    every to: Stop {
+      if is_near_pivot(from, @pivot) and is_nearest_to_turned(to, from, quarters, @pivot, @target) {
+        @destination(from) == to.point()
+      }
+    }
+  }
+}
+
+pub spec fn is_near_pivot(from: Point, pivot: Position) -> Bool {
+  (from.x * one() - exact_value(pivot.x)).abs() <= 2048 * one()
+    and (from.y * one() - exact_value(pivot.y)).abs() <= 2048 * one()
 }
 
 pub spec fn is_nearest_to_turned(

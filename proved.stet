@@ -4,7 +4,9 @@
 
 import ./grid { Frame, Grid, every_position_has_a_place, inner_frames_are_smaller }
 import ./matrix { Matrix, is_turn_by }
-import ./plan { Plan, is_nearest_to_turned, keeps_apart, moves_alike, moves_all_back, moves_back }
+import ./plan {
+  Plan, is_near_pivot, is_nearest_to_turned, keeps_apart, moves_alike, moves_all_back, moves_back,
+}
 import ./position { Position }
 import ./steps { Point, Stop, point_at }
 
@@ -65,6 +67,26 @@ pub fn quarter_turns_never_tear(
   claim succeeds and result
 
   landing(Plan.rotation(degrees, pivot, target), from) == nearest.point()
+}
+
+// A rotation that's a hair off such a turn takes a cell near the pivot to the same place.
+pub fn a_hair_off_a_turn_changes_nothing(
+  matrix: Matrix,
+  degrees: F64,
+  pivot: Position,
+  target: Position,
+  from: Point,
+  nearest: Stop,
+) -> Bool {
+  proved require matrix.near_turn() is some(near)
+    and is_turn_by(degrees, near.quarters)
+    and is_nearest_to_turned(nearest, from, near.quarters, pivot, target)
+  proved require is_near_pivot(from, pivot)
+
+  claim succeeds and result
+
+  plan = Plan.of(matrix, pivot, target) catch _ { return true }
+  landing(plan, from) == landing(Plan.rotation(degrees, pivot, target), from)
 }
 
 // If a cell and the pivot move by the same whole amount, it lands where it did, or is still

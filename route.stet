@@ -11,7 +11,7 @@ import ./matrix { NearTurn }
 import ./position { Spot }
 import ./steps {
   Fraction, Point, Slope, Step, Stop, Wide, destination, is_lone_turn, last_stop, one_after_another,
-  point_at, scale, turned,
+  only_the_turn_shows, point_at, scale, turned, turns_within,
 }
 
 // This many lines on each side of the pivot's cell stay still under a steady shear. That's one more
@@ -61,6 +61,8 @@ pub fn aimed(factoring: [Step], pivot: Spot, target: Spot) -> Route? {
 // The routes for a rotation that's a hair off a quarter turn. Near the pivot, each is just that
 // turn. Shears that only slide distant lines may come before it, to follow the angle out there.
 pub fn steady_routes(near: NearTurn, pivot: Spot, target: Spot) -> List<Route> {
+  claim every route in result { route.is_steady(near.quarters, pivot, target) }
+
   turn: List<Step> = if near.quarters == 0 { [] } else { [:turn(near.quarters)] }
   shift =
     (aimed(turn, pivot, target) else panic("a turn leaves the pivot within a few cells")).shift
@@ -76,6 +78,7 @@ pub fn steady_routes(near: NearTurn, pivot: Spot, target: Spot) -> List<Route> {
     var shears = List<Step>()
     if rows.float().abs() >= least { shears.push(:slide_rows(rows)) }
     if columns.float().abs() >= least { shears.push(:slide_columns(columns)) }
+    proof only_the_turn_shows(shears, turn, near.quarters, steady_reach)
     Route { steps: shears + turn, shift }
   })
 }
@@ -137,6 +140,8 @@ fn about(slope: Slope, line: Integer, nudge: Integer) -> Slope? {
 // A slight slope, with the offset that comes nearest to sliding this line by the nudge, of those
 // that leave every line near the pivot where it is.
 fn steady(steepness: F64, line: Integer, nudge: Integer) -> Slope {
+  claim result.is_still_within(steady_reach)
+
   // It's even, as in `about`.
   half = Slight((steepness * F64(scale / 2)).to_int() else panic("it's slight"))
   slope = Slope { whole: 0, fraction: 2 * half }
@@ -209,10 +214,18 @@ pub spec fn Route.destination(self, start: Point, end: Point, from: Point) -> Po
   point_at(stop.x + @shift.x + end.x, stop.y + @shift.y + end.y)
 }
 
-// Whether it's just a turn, and the shift that leaves the pivot nearest to the target.
+// Whether it's just a turn, and the shift for that turn.
 pub spec fn Route.is_turn(self, quarters: Int, pivot: Spot, target: Spot) -> Bool {
+  is_lone_turn(@steps, quarters) and @has_shift_for(quarters, pivot, target)
+}
+
+// Whether it does the same as that, to the cells that are within reach of the start.
+pub spec fn Route.is_steady(self, quarters: Int, pivot: Spot, target: Spot) -> Bool {
+  turns_within(@steps, quarters, steady_reach) and @has_shift_for(quarters, pivot, target)
+}
+
+// Whether its shift is the one that leaves the pivot nearest to the target after this turn.
+pub spec fn Route.has_shift_for(self, quarters: Int, pivot: Spot, target: Spot) -> Bool {
   (x, y) = turned(pivot.x.value(), pivot.y.value(), quarters)
-  is_lone_turn(@steps, quarters)
-    and is_nearest(@shift.x, target.x.value() - x)
-    and is_nearest(@shift.y, target.y.value() - y)
+  is_nearest(@shift.x, target.x.value() - x) and is_nearest(@shift.y, target.y.value() - y)
 }

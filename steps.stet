@@ -161,6 +161,27 @@ pub spec fn is_lone_turn(steps: [Step], quarters: Int) -> Bool {
   }
 }
 
+// Whether the steps only turn the cells that are within this reach of (0, 0) on each axis.
+pub spec fn turns_within(steps: [Step], quarters: Int, reach: Int) -> Bool {
+  every from: Stop {
+    if from.x.abs() <= reach and from.y.abs() <= reach {
+      last_stop(steps, from) is some(to) and (to.x, to.y) == turned(from.x, from.y, quarters)
+    }
+  }
+}
+
+// Whether a shear by this slope takes no line within this reach of 0 as far as half a cell.
+pub spec fn Slope.is_still_within(self, reach: Int) -> Bool {
+  @whole == 0 and @offset.abs() + @fraction.abs() * reach < scale / 2
+}
+
+pub spec fn Step.is_still_within(self, reach: Int) -> Bool {
+  match self {
+    :slide_rows(slope) | :slide_columns(slope) => slope.is_still_within(reach)
+    else => false
+  }
+}
+
 pub spec fn has_no_shift(steps: [Step]) -> Bool {
   every step in steps { step is not :shift(_) }
 }
@@ -193,6 +214,45 @@ pub proof fn one_after_another(first: [Step], second: [Step], from: Stop) {
   if first.size > 0 and first[0].move(from) is some(next) {
     one_after_another(first[1..], second, next)
   }
+}
+
+pub proof fn only_the_turn_shows(shears: [Step], turn: [Step], quarters: Int, reach: Int) {
+  require every shear in shears { shear.is_still_within(reach) }
+  require is_lone_turn(turn, quarters)
+
+  claim turns_within(shears + turn, quarters, reach)
+
+  prove every from: Stop {
+    if from.x.abs() <= reach and from.y.abs() <= reach {
+      last_stop(shears + turn, from) == last_stop(turn, from)
+    }
+  } by {
+    if from.x.abs() <= reach and from.y.abs() <= reach {
+      stays_still(shears, reach, from)
+      one_after_another(shears, turn, from)
+    }
+  }
+}
+
+proof fn stays_still(shears: [Step], reach: Int, from: Stop) {
+  require every shear in shears { shear.is_still_within(reach) }
+  require from.x.abs() <= reach, from.y.abs() <= reach
+
+  claim last_stop(shears, from) == from
+
+  if shears.size > 0 {
+    if shears[0] is :slide_rows(slope) { slides_nowhere(slope, reach, from.y) }
+    if shears[0] is :slide_columns(slope) { slides_nowhere(slope, reach, from.x) }
+    stays_still(shears[1..], reach, from)
+  }
+}
+
+proof fn slides_nowhere(slope: Slope, reach: Int, line: Wide) {
+  require slope.is_still_within(reach), line.abs() <= reach
+
+  claim slope.slide(line) == 0
+
+  prove (slope.fraction * line).abs() <= slope.fraction.abs() * reach
 }
 
 proof fn step_is_undone(step: Step, from: Stop) {

@@ -105,6 +105,31 @@ proof fn turns_land_nearest(plan: Plan, trip: Trip) {
   }
 }
 
+proof fn near_turns_land_nearest(plan: Plan, trip: Trip) {
+  require plan.follows(trip)
+  require if plan.matrix.near_turn() is some(near) {
+    trip.route.is_steady(near.quarters, trip.start.fractions, trip.end.fractions)
+  }
+
+  claim if plan.matrix.near_turn() is some(near) { plan.turns_to_nearest_near_pivot(near.quarters) }
+
+  if plan.matrix.near_turn() is some(near) {
+    prove every from: Point {
+      every to: Stop {
+        if is_near_pivot(from, plan.pivot)
+            and is_nearest_to_turned(to, from, near.quarters, plan.pivot, plan.target) {
+          plan.destination(from) == to.point()
+        }
+      }
+    } by {
+      if is_near_pivot(from, plan.pivot)
+          and is_nearest_to_turned(to, from, near.quarters, plan.pivot, plan.target) {
+        turn_lands_nearest(trip, plan.pivot, plan.target, near.quarters, from, to)
+      }
+    }
+  }
+}
+
 proof fn turn_lands_nearest(
   trip: Trip,
   pivot: Position,
@@ -115,14 +140,39 @@ proof fn turn_lands_nearest(
 ) {
   require pivot.has_parts(trip.start), target.has_parts(trip.end), 0 <= quarters < 4
   require trip.route.is_turn(quarters, trip.start.fractions, trip.end.fractions)
+    or (is_near_pivot(from, pivot)
+      and trip.route.is_steady(quarters, trip.start.fractions, trip.end.fractions))
   require is_nearest_to_turned(to, from, quarters, pivot, target)
 
   claim trip.route.destination(trip.start.cell, trip.end.cell, from) == to.point()
 
-  Trip { start, route, end } = trip
+  Trip { start, route, .. } = trip
   (x, y) = turned(from.x - start.cell.x, from.y - start.cell.y, quarters)
-  prove to.x == x + route.shift.x + end.cell.x by { cases quarters }
-  prove to.y == y + route.shift.y + end.cell.y by { cases quarters }  // As for x.
+  prove if is_near_pivot(from, pivot) {
+    (from.x - start.cell.x).abs() <= 2048 and (from.y - start.cell.y).abs() <= 2048
+  }
+
+  prove last_stop(route.steps, Stop { x: from.x - start.cell.x, y: from.y - start.cell.y })
+    == Stop { x, y }
+  shift_leads_to_nearest(trip, pivot, target, quarters, from, to)
+}
+
+proof fn shift_leads_to_nearest(
+  trip: Trip,
+  pivot: Position,
+  target: Position,
+  quarters: Int,
+  from: Point,
+  to: Stop,
+) {
+  require pivot.has_parts(trip.start), target.has_parts(trip.end), 0 <= quarters < 4
+  require trip.route.has_shift_for(quarters, trip.start.fractions, trip.end.fractions)
+  require is_nearest_to_turned(to, from, quarters, pivot, target)
+
+  spec offset = turned(from.x - trip.start.cell.x, from.y - trip.start.cell.y, quarters)
+
+  claim to.x == offset.0 + trip.route.shift.x + trip.end.cell.x by { cases quarters }
+  claim to.y == offset.1 + trip.route.shift.y + trip.end.cell.y by { cases quarters }
 }
 
 // Any other single step would misplace a neighbor of (0, 0).
