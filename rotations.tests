@@ -976,3 +976,11 @@ test "within 0.0001 degrees of a quarter turn, cells near the pivot land as they
     }
   }
 }
+
+test "a blank sprite can be printed as README.md shows" {
+  blank = grid_of(["..", ".."])
+  plan = Plan.rotation(45.0, pivot: blank.frame.middle())
+  expect rows_of(blank.moved_by(plan)) == []
+  expect rows_of(blank.moved_onto(plan, frame(5, 6, 0, 3))) == []
+  expect rows_of(blank.moved_onto(plan, frame(0, 0, 2, 2))) == ["..", ".."]
+}
