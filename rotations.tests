@@ -984,3 +984,24 @@ test "a blank sprite can be printed as README.md shows" {
   expect rows_of(blank.moved_onto(plan, frame(5, 6, 0, 3))) == []
   expect rows_of(blank.moved_onto(plan, frame(0, 0, 2, 2))) == ["..", ".."]
 }
+
+type Extent = Int where 0 <= it <= 4
+
+test "any grid prints a line for each row that has places, with each cell in its place" (
+  places: [Bool; 16],
+  width: Extent,
+  height: Extent,
+  left: i8,
+  top: i8,
+) {
+  canvas = frame(left, top, width, height)
+  slots =
+    List<Char?>.filled_by(width * height, i => if places[i] { Char(u8(97 + i)) } else { none })
+  grid = Grid.with_holes(slots, width, at(left, top)).moved_onto(Plan.rotation(0.0), canvas)
+  lines = rows_of(grid).map(line => line.char_list())
+  expect lines.size == if width == 0 { 0 } else { height }
+  expect lines.all(line => line.size == width)
+  for place in places_of(canvas) {
+    expect lines[place.y - top][place.x - left] == (grid.get(place) else '.')
+  }
+}
