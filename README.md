@@ -16,7 +16,7 @@ fn main() {
   Console.print("{plan.max_error()}")  // 1.0708
 
   turned = sprite.moved_by(plan)
-  for row in turned.values(background: '.').chunks(turned.frame.width) {
+  for row in turned.rows(background: '.') {
     Console.print(row.map(letter => "{letter}").join(""))  // ..eab. mifgc. .njkhd .opl..
   }
 
@@ -25,7 +25,7 @@ fn main() {
 
   // On a canvas, it has the frame that you choose at every angle, with holes around it.
   framed = sprite.moved_onto(plan, canvas: Frame { left: -2, top: -1, width: 8, height: 6 })
-  for row in framed.values(background: '.').chunks(framed.frame.width) {
+  for row in framed.rows(background: '.') {
     // ........ ...eab.. .mifgc.. ..njkhd. ..opl... ........
     Console.print(row.map(letter => "{letter}").join(""))
   }
@@ -66,6 +66,7 @@ pivot defaults to (0, 0), and the target to the pivot.
 | `grid.moved_by(plan)` | Moves a grid into the smallest frame that holds its cells. |
 | `grid.moved_onto(plan, canvas)` | Moves a grid into exactly that `Frame`, which is in the coordinates where the cells land. A place that no cell reaches is a hole. |
 | `grid.frame`, `grid.get(point)`, `grid.values(background)` | Reads a grid. |
+| `grid.rows(background)` | Its values with a list for each row, to print or draw. A frame with no places, such as a moved blank sprite's, has no rows. |
 | `grid.frame.middle()` | The pivot about which a grid turns in place. |
 
 A rotation within 0.0001 degrees of a multiple of 90, as a right angle in 32-bit radians is, doesn't
@@ -170,6 +171,6 @@ numbers, and would panic if it dropped anything else. That neither happens is on
   whole near a quarter turn adds at most 0.01.
 - That whole matrices other than quarter turns take each cell to the nearest place.
 - That a rotation between two centers or two corners is symmetric.
-- A frame's middle, and which reason a bad pivot or target is refused with.
+- A grid's `rows`, a frame's middle, and which reason a bad pivot or target is refused with.
 - That a cell is only refused if its ideal position is out of range, or within `max_error` of that.
 - The default `max_area`, and the words for plans and failures.

@@ -112,6 +112,12 @@ pub fn Grid.values<T: Owned + Copy>(self, background: T) -> List<T> {
   @slots.map(slot => slot else background)
 }
 
+// Like `values`, but with a list for each row. A frame with no places has no rows.
+pub fn Grid.rows<T: Owned + Copy>(self, background: T) -> List<List<T>> {
+  if @frame.width == 0 { return [] }
+  @slots.chunks(@frame.width).map(row => row.map(slot => slot else background))
+}
+
 // Moves every cell, into the smallest frame that holds them all. If one is refused, all are.
 //
 // Empty places take memory too, and a steep shear or a long thin grid makes a great many. So this

@@ -437,7 +437,7 @@ fn at(x: i32, y: i32) -> Point { Point { x, y } }
 fn position(x: F64, y: F64) -> Position { Position { x, y } }
 
 fn rows_of(grid: Grid<Char>) -> List<Text> {
-  grid.values('.').chunks(grid.frame.width).map(row => row.map(letter => "{letter}").join(""))
+  grid.rows(background: '.').map(row => row.map(letter => "{letter}").join(""))
 }
 
 test "a square grid is quarter-turned about its middle in place" {
