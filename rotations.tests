@@ -1005,3 +1005,30 @@ test "any grid prints a line for each row that has places, with each cell in its
     expect lines[place.y - top][place.x - left] == (grid.get(place) else '.')
   }
 }
+
+fn tickets_of(numbers: [Int?], width: Size, corner: Point = Point { x: 0, y: 0 }) -> Grid<Ticket> {
+  Grid.with_holes(numbers.map(slot => slot.map(number => Ticket { number })), width, corner)
+}
+
+// Only the owner of a ticket can call this.
+fn redeem(take ticket: Ticket) -> Int { ticket.number }
+
+fn redeem_all(take grid: Grid<Ticket>) -> List<Int?> {
+  var numbers = List<Int?>()
+  slots = grid.into_slots()
+  for slot in take slots {
+    match take slot {
+      some(ticket) => numbers.push(redeem(ticket))
+      none => numbers.push(none)
+    }
+  }
+
+  numbers
+}
+
+test "a grid gives back values that can't be copied" {
+  turned = tickets_of([1, 2, none, 3, 4, 5], width: 3).moved_by(Plan.rotation(90.0))
+  expect turned.frame == frame(-1, 0, 2, 3)
+  expect redeem_all(turned) == [3, 1, 4, 2, 5, none]
+  expect redeem_all(tickets_of([], width: each(0, 3))) == []
+}
