@@ -1032,3 +1032,30 @@ test "a grid gives back values that can't be copied" {
   expect redeem_all(turned) == [3, 1, 4, 2, 5, none]
   expect redeem_all(tickets_of([], width: each(0, 3))) == []
 }
+
+test "a moved grid comes apart into each of its values once, in its place" (
+  rows: List<[Bool; 3]>,
+  x: i8,
+  y: i8,
+  angle: Hundredths,
+) {
+  filled = rows.flat_map(row => row)
+  numbers = List<Int?>.filled_by(filled.size, i => if filled[i] { i } else { none })
+  expect redeem_all(tickets_of(numbers, 3, at(x, y))) == numbers
+
+  plan = Plan.rotation(F64(angle) / 100.0)
+  turned = tickets_of(numbers, 3, at(x, y)).moved_by(plan)
+  places = places_of(turned.frame)
+  given = redeem_all(turned)
+  expect given.size == places.size
+  expect given.filter_map(slot => slot).sorted() == numbers.filter_map(slot => slot)
+  for index, slot in given {
+    i = slot else continue
+    expect places[index] == plan.move(at(i32(x + i % 3), i32(y + i / 3)))
+  }
+}
+
+test "a value that's none comes out as a value, and not as a hole" {
+  slots = Grid<Int?>.with_holes([some(none), none], width: 2).into_slots()
+  expect slots is [some(none), none]
+}
