@@ -18,7 +18,8 @@
 6. Of the factorings that are tried, I get the one with the smallest stated distance. Only the
    fractions of the pivot and target play a part in that choice. Where rule 13 applies, only those
    that keep it are tried.
-7. A grid gives back the values that I put in, each in its place.
+7. A grid gives back the values that I put in, each in its place. Taking it apart gives me each of
+   them once, whatever their type.
 8. Without a canvas, a moved grid gets the smallest frame, and is too large only if that frame is.
 9. My sprite comes out the same wherever it sits. Moving its cells and the pivot by the same whole
    amount changes no destination. Moving the target by a whole amount moves every destination by

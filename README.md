@@ -67,6 +67,7 @@ pivot defaults to (0, 0), and the target to the pivot.
 | `grid.moved_onto(plan, canvas)` | Moves a grid into exactly that `Frame`, which is in the coordinates where the cells land. A place that no cell reaches is a hole. |
 | `grid.frame`, `grid.get(point)`, `grid.values(background)` | Reads a grid. |
 | `grid.rows(background)` | Its values with a list for each row, to print or draw. A frame with no places, such as a moved blank sprite's, has no rows. |
+| `grid.into_slots()` | Takes a grid apart into its frame's places, row by row, each with its value or as `none`. This gives back values that can't be copied. |
 | `grid.frame.middle()` | The pivot about which a grid turns in place. |
 
 A rotation within 0.0001 degrees of a multiple of 90, as a right angle in 32-bit radians is, doesn't
@@ -144,6 +145,9 @@ Of grids:
 - **A grid holds what it was given.** `Grid.of` and `Grid.with_holes` put the values in rows from the
   corner, and fail exactly when the rows are ragged or out of range. `get` and `values` read them
   back, and `values` puts the background in the holes.
+- **Taking a grid apart gives each value once, in its place.** `into_slots` has one item for each
+  place in the frame, which is what `get` finds there. This is also proved for a type that can't be
+  copied.
 - **Without a canvas, a moved grid gets the smallest frame that holds its cells.** If no cell is
   refused, it fails with `TooLarge` exactly when that frame has more than `max_area` places, and
   reports that frame's size.

@@ -118,6 +118,20 @@ pub fn Grid.rows<T: Owned + Copy>(self, background: T) -> List<List<T>> {
   @slots.chunks(@frame.width).map(row => row.map(slot => slot else background))
 }
 
+// Takes the grid apart into its frame's places, row by row, as `with_holes` takes them. Nothing is
+// copied, so this works for values of any type.
+pub fn Grid.into_slots(take self) -> List<T?> {
+  claim result.size == (old self).frame.area()
+  claim every place: Point {
+    if (old self).frame.has(place) {
+      identical(result[(old self).frame.position(place)], (old self).get(place))
+    }
+  }
+
+  Grid { frame: _, slots } = take self
+  slots
+}
+
 // Moves every cell, into the smallest frame that holds them all. If one is refused, all are.
 //
 // Empty places take memory too, and a steep shear or a long thin grid makes a great many. So this

@@ -260,3 +260,15 @@ pub fn a_grid_gives_back_its_values(
   grid = Grid.of(copy values, width, corner) catch _ { return true }
   grid.values(background) == values
 }
+
+pub unique type Ticket { number: Int }
+
+pub fn a_grid_gives_back_what_cannot_be_copied(
+  take slots: List<Ticket?>,
+  width: Size,
+  corner: Point,
+) -> List<Ticket?> {
+  claim if succeeds { identical(result, old slots) }
+
+  Grid.with_holes(slots, width, corner).into_slots()
+}
