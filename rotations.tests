@@ -382,6 +382,17 @@ test "shearing the cells by hand first never gets a better plan" (slopes: [Fourt
   }
 }
 
+test "a map's best factoring may end with a whole matrix" {
+  (matrix, most) = each(
+    (Matrix { xx: 1.703, xy: 0.198, yx: -3.3045, yy: 0.203 }, 1.8386),
+    (Matrix { xx: 1.67, xy: 0.22, yx: -3.255, yy: 0.17 }, 1.8188),
+    (Matrix { xx: 0.9, xy: -0.1, yx: -2.6, yy: 1.4 }, 1.1056),
+  )
+
+  expect Plan.of(matrix).max_error() <= most
+  check_rules(Plan.of(matrix), matrix, sample_points(1))
+}
+
 // The exact plan for a whole matrix is also a factoring of any map near that one.
 fn check_nearly_whole(seed: Int, handedness: F64) {
   var rng = random.new(seed), whole = Matrix { xx: handedness, xy: 0.0, yx: 0.0, yy: 1.0 }
