@@ -393,6 +393,96 @@ test "a map's best factoring may end with a whole matrix" {
   check_rules(Plan.of(matrix), matrix, sample_points(1))
 }
 
+// A whole matrix of determinant 1 for each first column that the map takes within this length.
+fn whole_matrices(map: Matrix, length: F64) -> List<Matrix> {
+  var found = List<Matrix>()
+  across = ceiling(length * map.xy.hypot(map.yy))
+  down = ceiling(length * map.xx.hypot(map.yx))
+  for x in -across..=across {
+    for y in -down..=down {
+      (xx, yx) = (F64(x), F64(y))
+      if (map.xx * xx + map.xy * yx).hypot(map.yx * xx + map.yy * yx) > length { continue }
+      if x.gcd(y) != 1 { continue }
+      (xy, yy) = partner(x, y)
+      found.push(Matrix { xx, xy: F64(xy), yx, yy: F64(yy) })
+    }
+  }
+
+  found
+}
+
+// The second column that gives this one a determinant of 1.
+fn partner(x: Int, y: Int) -> (Int, Int) {
+  if y == 0 { return (0, x) }
+  (a, b) = partner(y, x % y)
+  (-(x / y) * a - b, -a)
+}
+
+// The bound for a whole matrix, then shears of rows, columns and rows, and then `after`, if all of
+// them make `m`. The first whole matrix is left out of `m`, as it has no error.
+fn bound_before(after: Matrix, m: Matrix) -> F64 {
+  n = product(Matrix { xx: after.yy, xy: -after.xy, yx: -after.yx, yy: after.xx }, m)
+  if n.yx.abs() < 1e-11 and (n.xx - 1.0).abs() > 1e-11 { return F64.infinity() }
+  last = if n.yx.abs() < 1e-11 { 0.0 } else { (n.xx - 1.0) / n.yx }
+  var longest = 0.0
+  for a in roundings_despite_noise(n.yx) {
+    for b in roundings_despite_noise(last) {
+      (x, y) = (n.xx + a * last + b, n.yx + a)
+      longest = max(longest, (after.xx * x + after.xy * y).hypot(after.yx * x + after.yy * y) / 2.0)
+    }
+  }
+
+  longest
+}
+
+fn roundings_despite_noise(slope: F64) -> [F64; 2] {
+  roundings(if (slope - slope.round()).abs() < 1e-11 { slope.round() } else { slope })
+}
+
+// A bound is at least half as long as the way that the first shear pushes, and the way that the
+// last does. So this tries every pair of whole matrices that could beat the plan.
+fn check_every_factoring(matrix: Matrix) {
+  plan = Plan.of(matrix)
+  m = product(matrix, Matrix { xx: matrix.determinant().round(), xy: 0.0, yx: 0.0, yy: 1.0 })
+  befores = whole_matrices(m, 2.0 * plan.max_error()).map(before => product(m, before))
+  for after in whole_matrices(Matrix.rotation(0.0), 2.0 * plan.max_error()) {
+    for rest in befores { expect plan.max_error() <= bound_before(after, rest) + 0.001 }
+  }
+}
+
+test "no factoring would give a map that stretches up to 10 times a smaller bound" (seed: u32) {
+  var rng = random.new(seed)
+  xx = min(F64(12).pow(rng.float()), 10.0)
+  squeeze = Matrix { xx, xy: 0.0, yx: 0.0, yy: each(1.0, -1.0) / xx }
+  (before, after) = (Matrix.rotation(rng.float() * 360.0), Matrix.rotation(rng.float() * 360.0))
+  check_every_factoring(product(after, product(squeeze, before)))
+}
+
+// A map that's made of whole matrices and this many shears in hundredths, which floats can't hold.
+fn factored_map(edit rng: random.Rng, shears: Size) -> Matrix {
+  loop {
+    var matrix = whole_map(edit rng, rng.below(2) * 2 - 1, bits: 1, shears: rng.below(4))
+    for _ in 0..shears {
+      slope = F64(rng.below(101) - 50).ldexp(-rng.below(3)) / 100.0
+      matrix = product(Matrix { xx: slope, xy: -1.0, yx: 1.0, yy: 0.0 }, matrix)
+    }
+
+    matrix = product(whole_map(edit rng, 1, bits: 1, shears: rng.below(6)), matrix)
+
+    // The squares of the entries add up to those of the greatest and the least stretch.
+    if matrix.xx.hypot(matrix.yx).hypot(matrix.xy.hypot(matrix.yy)) <= F64(10).hypot(0.1) {
+      return matrix
+    }
+  }
+}
+
+test "nor would one for a map that needs fewer than three shears to round" (seed: u32) {
+  var rng = random.new(seed)
+  for _ in 0..4 {
+    check_every_factoring(factored_map(edit rng, shears: each(1, 2)))
+  }
+}
+
 // The exact plan for a whole matrix is also a factoring of any map near that one.
 fn check_nearly_whole(seed: Int, handedness: F64) {
   var rng = random.new(seed), whole = Matrix { xx: handedness, xy: 0.0, yx: 0.0, yy: 1.0 }
