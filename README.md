@@ -75,6 +75,15 @@ tear a sprite. Each cell that's within 2,048 of the pivot on each axis lands jus
 puts it, whether you give an angle or a matrix. The ideal positions still follow the angle that you
 gave, and the plan may state up to 0.01 more than the smallest distance.
 
+If a map stretches up to 10 times, and its pivot and target are (0, 0), its plan states no more than
+0.001 over the best factoring into any whole matrix, up to three shears that may round, and any whole
+matrix. Elsewhere a better factoring may exist, as for a greater stretch, or a fraction in the pivot
+or target. No factoring changes area, so a determinant that misses 1 or -1 by more than the floats'
+last bits adds to the distance.
+
+**Another version of this package may plan the same map differently.** So only the plan that made a
+move is sure to undo it, by its `inverse()`.
+
 Coordinates are `i32`s, and a move that would overflow one fails with `Overflow`. A bad angle,
 matrix, pivot or target fails with `BadMap`, and a bad grid with `BadGrid`. `moved_by` and
 `moved_onto` fail with `TooLarge` if the new frame would have more than 2^30 places, which their
@@ -93,7 +102,8 @@ sure of keeping those, try the move first on their places alone, or on a grid of
 
 The demo turns a sprite of odd size and one of even size about their middles, by a plan and by plain
 rounding. On one core, planning a rotation takes about 0.1 ms, or 0.16 ms if the pivot or target has
-a fraction. Moving a grid takes about 30 ns a cell, or half a second for 4096 by 4096, with or without
+a fraction. Most other maps take under 1 ms, and the slowest that we've found takes under 20 ms.
+Moving a grid takes about 30 ns a cell, or half a second for 4096 by 4096, with or without
 a canvas. While it's moved, a grid needs 12 bytes of scratch space for each place.
 
 ## What's proved
@@ -168,8 +178,9 @@ numbers, and would panic if it dropped anything else. That neither happens is on
 - Which other matrices are accepted, `determinant` and `normalized`, and that planning always ends
   without a panic.
 - That the best of the factorings in NOTES.md is among those tried, and that its bound isn't loose.
-  For that, the stated distance is compared with a model, for maps that stretch up to 50 times. Like
-  the package, the model only tries whole shears before the ones that round.
+  For that, the stated distance is compared with two models. One tries any whole matrix before and
+  after the shears, for maps that stretch up to 10 times. The other only tries one before them, for
+  maps that stretch up to 50 times.
 - How small the stated distance is: under 1.12 for rotations, and just the cells' common miss for
   whole matrices, including quarter turns that have a pivot or a target. Also that keeping a sprite
   whole near a quarter turn adds at most 0.01.

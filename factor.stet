@@ -25,11 +25,7 @@ pub fn factorings(matrix: Matrix) -> List<List<Step>> {
     if matrix.is_turn(quarters) { has_lone_turn(result, quarters) }
   }
 
-  var start = List<Step>(), rest = matrix
-  if matrix.determinant() < 0.0 {
-    start.push(:mirror)
-    rest = Matrix { ..matrix, xx: -matrix.xx, yx: -matrix.yx }
-  }
+  var (start, rest) = unmirrored(matrix)
 
   // Each stage competes, because straightening also magnifies the noise in the matrix's floats.
   var found = List<List<Step>>()
@@ -54,12 +50,21 @@ pub fn factorings(matrix: Matrix) -> List<List<Step>> {
   found
 }
 
+// Splits off the mirror, if the matrix is a reflection.
+pub fn unmirrored(matrix: Matrix) -> (List<Step>, Matrix) {
+  if matrix.determinant() < 0.0 {
+    ([:mirror], Matrix { ..matrix, xx: -matrix.xx, yx: -matrix.yx })
+  } else {
+    ([], matrix)
+  }
+}
+
 // Splits off a whole shear that leaves the matrix's columns shorter, or returns none if there isn't
 // one. Rounding errors are stretched along those columns, and a whole shear adds none of its own.
 //
 // This is Lagrange's lattice reduction. Like Euclid's algorithm it ends within a few dozen stages,
 // and it takes a matrix of whole numbers all the way down to a turn.
-fn straightened(matrix: Matrix) -> (Step, Matrix)? {
+pub fn straightened(matrix: Matrix) -> (Step, Matrix)? {
   if shortened(matrix) is some((slope, rest)) { return (:slide_rows(slope), rest) }
   (slope, rest) = try shortened(with_axes_swapped(matrix))
   (:slide_columns(slope), with_axes_swapped(rest))
@@ -134,7 +139,7 @@ fn rounds(slope: F64) -> F64 {
 }
 
 // Adds a whole shear to some others. If it slides the same way as the last, they become one step.
-fn followed_by(steps: [Step], shear: Step) -> List<Step> {
+pub fn followed_by(steps: [Step], shear: Step) -> List<Step> {
   merged: Step = match (steps.last(), shear) {
     (some(:slide_rows(a)), :slide_rows(b)) => :slide_rows(Slope { ..a, whole: a.whole + b.whole })
     (some(:slide_columns(a)), :slide_columns(b)) =>
@@ -226,7 +231,7 @@ fn without_noise(slope: F64, noise: F64) -> F64 {
 }
 
 // Returns none if the slope is too steep to hold, or isn't a number.
-fn slope_of(slope: F64) -> Slope? {
+pub fn slope_of(slope: F64) -> Slope? {
   claim if slope == 0.0 { result == level }
 
   whole = try slope.to_int()
@@ -235,10 +240,10 @@ fn slope_of(slope: F64) -> Slope? {
 }
 
 // Leaves out the shears that slide nothing.
-fn moving(shears: [Step]) -> List<Step> {
+pub fn moving(shears: [Step]) -> List<Step> {
   shears.filter(shear => shear != :slide_rows(level) and shear != :slide_columns(level))
 }
 
-spec fn has_lone_turn(factorings: [List<Step>], quarters: Int) -> Bool {
+pub spec fn has_lone_turn(factorings: [List<Step>], quarters: Int) -> Bool {
   any steps in factorings { is_lone_turn(steps, quarters) }
 }

@@ -214,6 +214,14 @@ fn with_offset(form: Form, count: Integer, finer: Places) -> Form {
   Form { per_x: form.per_x.shl(finer), per_y: form.per_y.shl(finer), offset }
 }
 
+// How far a rotation's entries may be off, since a caller's matrix may be a product of many others.
+const rotation_noise = 1e-13
+
+// Whether a matrix that preserves area is a rotation.
+internal fn Matrix.is_rotation(self) -> Bool {
+  (@xx - @yy).abs() <= rotation_noise and (@xy + @yx).abs() <= rotation_noise
+}
+
 // A rotation as a slight one, whose matrix has these entries off its diagonal, and then a turn.
 pub data NearTurn { xy: F64, yx: F64, quarters: Int } where 0 <= quarters < 4
 
@@ -221,11 +229,10 @@ pub data NearTurn { xy: F64, yx: F64, quarters: Int } where 0 <= quarters < 4
 internal fn Matrix.near_turn(self) -> NearTurn? {
   claim if @is_whole() { result is none }
 
-  noise = 1e-13  // A caller's matrix may be a product of many others.
-  if @is_whole() or (@xx - @yy).abs() > noise or (@xy + @yx).abs() > noise { return none }
+  if @is_whole() or not @is_rotation() { return none }
   var rest = self
   for quarters in 0..4 {
-    if rest.xx > 0.0 and rest.yx.abs() <= radians(0.0001) + noise {
+    if rest.xx > 0.0 and rest.yx.abs() <= radians(0.0001) + rotation_noise {
       return NearTurn { xy: rest.xy, yx: rest.yx, quarters }
     }
 

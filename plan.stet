@@ -5,10 +5,11 @@ part proofs/plan
 import ./bound { Ideal, is_bound, squared_error }
 import ./distance { covers, stated_distance }
 import ./exact { exact_value, is_nearest, one }
-import ./factor { factorings }
+import ./factor { factorings, has_lone_turn }
 import ./matrix { BadMap, Matrix, bound_carries_over, is_turn_by, lands_on_a_column }
 import ./position { Parts, Position, Spot, keeps_fractions, origin, origin_has_no_parts }
 import ./route { Route, aimed, steady_routes }
+import ./search { searched }
 import ./steps {
   Point, Slope, Step, Stop, are_inverses, destination, has_no_shift, inverse, inverse_restores,
   is_lone_turn, last_stop, move, never_collide, point_at, scale, turned,
@@ -119,7 +120,7 @@ fn about_origin(matrix: Matrix) -> Plan {
     if matrix.is_turn(quarters) { result.is_turn(quarters) }
   }
 
-  plans = factorings(matrix).map(steps => measured(matrix, steps))
+  plans = candidates(matrix).map(steps => measured(matrix, steps))
   best = plans.min_by(plan => (plan.max_error(), plan.steps.size))
     else panic("the shears fit when the largest entry is the middle slope")
   prove every quarters in 0..4 {
@@ -130,6 +131,43 @@ fn about_origin(matrix: Matrix) -> Plan {
   }
 
   best
+}
+
+// The factorings that are tried. The search can't improve on a rotation or a whole matrix.
+fn candidates(matrix: Matrix, has_fractions: Bool = false) -> List<List<Step>> {
+  claim every steps in factorings(matrix) { result.has(steps) }
+  claim if matrix.is_whole() or matrix.is_rotation() { result == factorings(matrix) }
+  claim every quarters in 0..4 {
+    if matrix.is_turn(quarters) {
+      (every steps in result { has_no_shift(steps) }) and has_lone_turn(result, quarters)
+    }
+  }
+
+  usual = factorings(matrix)
+  if matrix.is_whole() or matrix.is_rotation() { return usual }
+  steps = searched(matrix) else return usual
+
+  // It takes two shears that round to absorb fractions, and missing those could outweigh the gain.
+  if has_fractions and steps.count(step => step.max_rounding() > 0) < 2 { return usual }
+
+  // Factorings are ranked near (0, 0), where a narrow win could be a loss for a distant target.
+  // The last ones are the straightest, and so the likeliest to be as good.
+  worst = worst_for_any_target(matrix, steps)
+  as_good = usual.find_last_where(other => measured(matrix, other).max_error() <= worst)
+  if as_good is none { usual + [steps] } else { usual }
+}
+
+// The most that the steps would state with a whole target. That's at a corner of the range, and
+// opposite corners are alike.
+fn worst_for_any_target(matrix: Matrix, steps: [Step]) -> F64 {
+  var worst = 0.0
+  for y in [i32.min_value(), i32.max_value()] {
+    corner = Stop { x: i32.min_value(), y }
+    target = Position { x: F64(corner.x), y: F64(corner.y) }
+    worst = max(worst, measured(matrix, steps + [:shift(corner)], origin, target).max_error())
+  }
+
+  worst
 }
 
 // Chooses the route for the fractions of a pivot and a target.
@@ -171,7 +209,7 @@ fn best_route(matrix: Matrix, pivot: Spot, target: Spot) -> Route {
 }
 
 fn routes(matrix: Matrix, pivot: Spot, target: Spot) -> List<Route> {
-  factorings(matrix).filter_map(steps => aimed(steps, pivot, target))
+  candidates(matrix, has_fractions: true).filter_map(steps => aimed(steps, pivot, target))
 }
 
 // The route that would state the smallest distance, and of those the one with the fewest steps.
@@ -450,9 +488,9 @@ spec fn route_for(matrix: Matrix, pivot: Spot, target: Spot) -> Route {
 // Whether it's one of its matrix's factorings, and none states a smaller distance, or the same one
 // in fewer steps.
 spec fn Plan.is_best_about_origin(self) -> Bool {
-  factorings(@matrix).has(@steps)
+  candidates(@matrix).has(@steps)
     and identical(self, measured(@matrix, @steps))
-    and every steps in factorings(@matrix) { not measured(@matrix, steps).beats(self) }
+    and every steps in candidates(@matrix) { not measured(@matrix, steps).beats(self) }
 }
 
 spec fn is_least(best: Route, routes: [Route], ideal: Ideal) -> Bool {

@@ -72,7 +72,7 @@ test "the chosen factoring has the smallest stated error" {
     Matrix { xx: 0.3, xy: 2.0, yx: 0.8, yy: 2.0 },
   )
 
-  errors = factorings(matrix).map(steps => measured(matrix, steps).max_error())
+  errors = candidates(matrix).map(steps => measured(matrix, steps).max_error())
   expect Plan.of(matrix).max_error() == errors.min()
   expect errors.min() != errors.max()
 }
@@ -127,8 +127,65 @@ test "a map's best column may be reached by its first slope being whole" {
 // Straightening these takes a shear by 5, and the way to the best column takes one more.
 test "two whole shears that slide the same way are one step" {
   (short, long, skew) = (2.0 / 3.0, 1.5, 10.0 / 3.0)
-  expect "{plan_of(short, skew, 0.0, long)}".starts_with("slide rows by 6.0000, slide columns")
-  expect "{plan_of(long, 0.0, skew, short)}".starts_with("slide columns by 6.0000, slide rows")
+  by_rows = without_search(Matrix { xx: short, xy: skew, yx: 0.0, yy: long })
+  by_columns = without_search(Matrix { xx: long, xy: 0.0, yx: skew, yy: short })
+  expect "{by_rows}".starts_with("slide rows by 6.0000, slide columns")
+  expect "{by_columns}".starts_with("slide columns by 6.0000, slide rows")
+}
+
+// The best plan that has only a turn after the shears that may round.
+fn without_search(matrix: Matrix, target: Position = origin) -> Plan {
+  (start, end) = (origin.split(), target.split())
+  usual = factorings(matrix).filter_map(steps => aimed(steps, start.fractions, end.fractions))
+  best = least(usual, matrix.ideal_about(start.fractions, end.fractions))
+  measured(matrix, best.between(start.cell, end.cell), origin, target)
+}
+
+type Tenths = Int where -30 <= it <= 30
+
+// Noise in the determinant adds to the distance, and more so for a distant target.
+test "the search never makes a plan state more, wherever the target is" (
+  slopes: [Tenths; 3],
+  noise: i8,
+  eighths: [Eighths; 2],
+) {
+  [a, b, c] = slopes.map(slope => F64(slope) / 10.0) else panic("there are three")
+  xx = 1.0 + c * b
+  matrix = Matrix { xx, xy: c + a * xx, yx: b, yy: (1.0 + a * b) * (1.0 + F64(noise) * 7e-15) }
+  (x, y) = each((0.0, 0.0), (-2147483648.0, 2147483646.0), (2147483646.0, 1e9))
+  part = each(0.0, 0.125)
+  target = Position { x: x + F64(eighths[0]) * part, y: y + F64(eighths[1]) * part }
+  expect Plan.of(matrix, origin, target).max_error() <= without_search(matrix, target).max_error()
+}
+
+test "nor does a lone shear that it finds, which can't absorb a target's fractions" {
+  matrix = Matrix {
+    xx: -4.8666666666668315,
+    xy: 1.9999999999998344,
+    yx: 1.9333333333333278,
+    yy: -1.0,
+  }
+
+  (pivot, target) = (Position { x: 0.0, y: -0.5 }, Position { x: -2147483647.5, y: -2147483647.5 })
+  expect Plan.of(matrix, pivot, target).max_error() == 1.1406
+}
+
+test "a plan with fractions gains from the search too" {
+  matrix = Matrix { xx: 1.703, xy: 0.198, yx: -3.3045, yy: 0.203 }
+  expect Plan.of(matrix, pivot: Position { x: 7.5, y: 0.25 }).max_error() == 1.8376
+}
+
+test "a rotation keeps its steps" {
+  plan = Plan.rotation(30.0, pivot: Position { x: 7.5, y: 7.0 })
+  expect plan.max_error() == 1.0774
+  expect plan.steps.map(describe) == [
+    "shift by (-7, -7)",
+    "slide rows by 0.5774 with offset -0.5000",
+    "slide columns by -0.8660 with offset -0.5000",
+    "slide rows by 0.5774 with offset 0.2887",
+    "turn 90 degrees",
+    "shift by (7, 7)",
+  ]
 }
 
 test "of factorings that tie, the one with the fewest steps wins" {

@@ -446,6 +446,7 @@ fn check_every_factoring(matrix: Matrix) {
   m = product(matrix, Matrix { xx: matrix.determinant().round(), xy: 0.0, yx: 0.0, yy: 1.0 })
   befores = whole_matrices(m, 2.0 * plan.max_error()).map(before => product(m, before))
   for after in whole_matrices(Matrix.rotation(0.0), 2.0 * plan.max_error()) {
+    if after.yx < 0.0 { continue }  // Negating both matrices changes nothing.
     for rest in befores { expect plan.max_error() <= bound_before(after, rest) + 0.001 }
   }
 }
@@ -481,6 +482,26 @@ test "nor would one for a map that needs fewer than three shears to round" (seed
   for _ in 0..4 {
     check_every_factoring(factored_map(edit rng, shears: each(1, 2)))
   }
+}
+
+test "such a map keeps the rules for any pivot and target" (seed: u32) {
+  var rng = random.new(seed)
+  ideal = factored_map(edit rng, shears: 2 + rng.below(2))
+  (pivot, target) = each((origin, origin), (some_position(edit rng), some_position(edit rng)))
+  plan = Plan.of(ideal, pivot, target)
+  check_rules(plan, ideal, with_narrow_band(sample_points(seed), plan), pivot, target)
+}
+
+// Its rounding pushes along (5, 7), for a bound of half that length.
+test "a map's best factoring may be one shear along a slant" {
+  slant = Matrix { xx: 5.0, xy: 2.0, yx: 7.0, yy: 3.0 }
+  matrix = product(slant, Matrix { xx: 1.0, xy: -0.42, yx: 0.0, yy: 1.0 })
+  expect Plan.of(matrix).max_error() == 4.3012
+  check_rules(Plan.of(matrix), matrix, sample_points(1))
+}
+
+test "no factoring would give a rotation a smaller bound" {
+  check_every_factoring(Matrix.rotation(F64(each(0..360)) / 4.0))
 }
 
 // The exact plan for a whole matrix is also a factoring of any map near that one.

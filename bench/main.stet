@@ -24,6 +24,13 @@ fn main() -> u8 {
   fibonacci = Matrix { xx: 1836311903.0, xy: 1134903170.0, yx: 1134903170.0, yy: 701408733.0 }
   _ = timed("a plan for a very skewed matrix", () => Plan.of(fibonacci))
 
+  // This has the most pairs of whole matrices to search, and the next has the longest numbers.
+  squeeze = Matrix { xx: 10.0, xy: 0.0, yx: 0.0, yy: 0.1 }
+  _ = timed("a plan that stretches 10 times", () => Plan.of(squeeze))
+  skewed = Matrix { xx: 1172290478.25, xy: 1621026138.5, yx: 1520321827.46875, yy: 2102278801.1875 }
+  speck = Position { x: 5e-324, y: -5e-324 }
+  _ = timed("a very skewed plan with fractions", () => Plan.of(skewed, speck, target: hinge))
+
   forth = Plan.rotation(30.0)
   back = forth.inverse()
   pixels = List.filled_by(side * side, i => u32.wrap(i))
