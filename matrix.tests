@@ -102,6 +102,11 @@ test "a matrix with rounded entries is accepted once it's normalized" {
   expect of(1.0, 2.0, 2.0, 4.0).normalized().problem() == :not_finite
 }
 
+test "a matrix that flattens the plane is refused once it's normalized" {
+  flat = each(of(0.1, 0.2, 0.3, 0.6), of(0.3, 0.9, 0.1, 0.3), of(0.4, 0.6, 0.6, 0.9))
+  expect flat.normalized().problem() == :not_finite
+}
+
 test "a matrix can be normalized though its determinant is too large or small for a float" {
   size = each(1e200, 1e-160, 1e-200)
   expect of(size, 0.0, 0.0, size).normalized() == of(1.0, 0.0, 0.0, 1.0)
