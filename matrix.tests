@@ -107,6 +107,44 @@ test "a matrix that flattens the plane is refused once it's normalized" {
   expect flat.normalized().problem() == :not_finite
 }
 
+test "so is every flat matrix of tenths" {
+  var count = 0
+  for digits in 0..9 * 9 * 9 * 9 {
+    [a, b, c, d] = [1, 9, 81, 729].map(place => digits / place % 9 + 1) else panic("there are four")
+    tenths = of(F64(a) / 10.0, F64(b) / 10.0, F64(c) / 10.0, F64(d) / 10.0)
+    expect (tenths.normalized().problem() == :not_finite) == (a * d == b * c)
+    count += Int(a * d == b * c)
+  }
+
+  expect count == 209
+}
+
+type Decades = Int where -140 <= it <= 140
+
+// Such a matrix is a column times a row, with each entry rounded.
+test "so is any other, at any scale" (seed: u32, decades: Decades) {
+  var rng = random.new(seed)
+  factors = List.filled_by(4, _ => (rng.float() - 0.5).ldexp(rng.below(20)) * F64(10).powi(decades))
+  [a, b, c, d] = factors else panic("there are four")
+  flat = of(a * c, a * d, b * c, b * d)
+  if flat.problem() is none { return }  // Rounding has happened to leave it a determinant of 1.
+  expect flat.normalized().problem() == :not_finite
+}
+
+// The products add up to just over 2, and each last bit is 1.1e-16 of that.
+test "normalizing takes a determinant for 0 up to 1e-15 of its products" {
+  (size, sign, bits) = (F64(1).ldexp(each(-900, 0, 900)), each(1.0, -1.0), each(0..20))
+  matrix = of(sign * size, size, sign * size, size * (1.0 + F64(bits) * F64.epsilon()))
+  expect matrix.normalized().is_finite() == (bits > 9)
+}
+
+test "a matrix that's only skewed, or is accepted as it stands, isn't taken for flat" {
+  expect of(1.0, 1.0, 1.0, 1.000001).normalized().problem() is none
+  fibonacci = of(1836311903.0, 1134903170.0, 1134903170.0, 701408733.0)
+  expect fibonacci.normalized() == fibonacci
+  expect fibonacci.mapped(entry => entry / 2.0).normalized().problem() == :not_finite
+}
+
 test "a matrix can be normalized though its determinant is too large or small for a float" {
   size = each(1e200, 1e-160, 1e-200)
   expect of(size, 0.0, 0.0, size).normalized() == of(1.0, 0.0, 0.0, 1.0)
