@@ -89,6 +89,10 @@ matrix, pivot or target fails with `BadMap`, and a bad grid with `BadGrid`. `mov
 `moved_onto` fail with `TooLarge` if the new frame would have more than 2^30 places, which their
 `max_area` parameter changes.
 
+A matrix that flattens the plane can't be normalized, and planning the result fails with `not_finite`.
+`normalized` takes a determinant for 0 if it's no more than 1e-15 of |xx·yy| + |xy·yx|, unless the
+matrix is accepted as it stands.
+
 A canvas never crops. If a cell would land outside it, `moved_onto` fails with `OffCanvas`, which
 says which cell and where. Like any `Frame`, a canvas has to lie within the range of coordinates, and
 making one that reaches past it panics.

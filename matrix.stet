@@ -81,15 +81,21 @@ pub fn Matrix.determinant(self) -> F64 {
 }
 
 // Scales the matrix evenly so that it preserves area, as one with rounded entries such as 0.866
-// doesn't quite. If the determinant is 0, the result isn't finite.
+// doesn't quite. If the determinant is 0, the result isn't finite. It's taken for 0 if it's no more
+// than 1e-15 of the size of its two products, unless the matrix is accepted as it stands.
 pub fn Matrix.normalized(self) -> Matrix {
   // A power of 2 first brings the determinant's larger product near 1, where a float can hold it.
   larger = max(@xx.abs().sqrt() * @yy.abs().sqrt(), @xy.abs().sqrt() * @yx.abs().sqrt())
   (_, exponent) = larger.frexp()
   moderate = @mapped(entry => entry.ldexp(-exponent))
-  size = moderate.determinant().abs().sqrt()
+  area = moderate.determinant().abs()
+  is_noise = area <= 1e-15 * moderate.size_of_products() and @problem() is not none
+  size = if is_noise { 0.0 } else { area.sqrt() }
   moderate.mapped(entry => entry / size)
 }
+
+// The noise that rounded entries leave in the determinant is in proportion to this.
+fn Matrix.size_of_products(self) -> F64 { (@xx * @yy).abs() + (@xy * @yx).abs() }
 
 fn Matrix.mapped(self, change: fn(F64) -> F64) -> Matrix {
   Matrix { xx: change(@xx), xy: change(@xy), yx: change(@yx), yy: change(@yy) }
@@ -105,7 +111,7 @@ internal fn Matrix.problem(self) -> BadMap? {
 
   // Only the noise of floats is let through. Shears keep area exactly, so any more would grow into
   // whole cells of error far from the origin. The cap keeps out large, nearly singular matrices.
-  noise = min(1e-12 * ((@xx * @yy).abs() + (@xy * @yx).abs()), 0.01)
+  noise = min(1e-12 * @size_of_products(), 0.01)
   determinant = @determinant()
   if (determinant.abs() - 1.0).abs() > noise { return :changes_area(determinant) }
   none

@@ -538,6 +538,12 @@ test "a shape that's symmetric about the origin stays so" (angle: Hundredths, x:
   expect rotation.move(Point { x: -i32(x), y: -i32(y) }) == Point { x: -to.x, y: -to.y }
 }
 
+test "a matrix with rounded entries gets a plan once it's normalized, unless it's flat" {
+  expect Plan.of(Matrix { xx: 0.866, xy: -0.5, yx: 0.5, yy: 0.866 }.normalized()).max_error()
+    == 1.0774
+  expect Plan.of(Matrix { xx: 0.3, xy: 0.9, yx: 0.1, yy: 0.3 }.normalized()) fails :not_finite
+}
+
 test "each failure says what went wrong" {
   expect "{BadMap.not_finite}" == "the angle or the matrix isn't finite"
   expect "{BadMap.changes_area(2.0)}" == "the matrix's determinant is 2, and not 1 or -1"
