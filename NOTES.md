@@ -1,9 +1,6 @@
 # Notes
 
 ## Open questions about the spec
-- **What if a cell lands outside the canvas?** The ticket on canvases doesn't say. Cropping would
-  lose that cell, against rules 1 and 2, so we refuse the whole move with `OffCanvas`, which names
-  the cell and where it would land. If you want cropping, it could be a call of its own.
 - **May an inverse plan state more than it used to?** The ticket on five faults says that no plan
   should, and also asks for the best factoring, which fixes what the inverse states. We took it to
   mean the plans that you ask for. So (0.9, -0.1, -2.6, 1.4) went from 1.2909 to 1.1046, and its
@@ -35,6 +32,7 @@
 12. A canvas changes no cell's place or value. It doesn't shift, center or scale anything.
 13. Within 0.0001 degrees of a quarter turn, my cells within 2,048 of the pivot on each axis land
     just where that quarter turn puts them.
+14. A canvas never crops. A move with a cell that would land outside it is refused.
 
 ## Other rules that a user would notice
 - Coordinates have 32 bits. An angle or a matrix in 64-bit floats can't place a wider one to within
