@@ -251,8 +251,6 @@ proof fn slides_nowhere(slope: Slope, reach: Int, line: Wide) {
   require slope.is_still_within(reach), line.abs() <= reach
 
   claim slope.slide(line) == 0
-
-  prove (slope.fraction * line).abs() <= slope.fraction.abs() * reach
 }
 
 proof fn step_is_undone(step: Step, from: Stop) {

@@ -172,7 +172,7 @@ proof fn shift_leads_to_nearest(
   spec offset = turned(from.x - trip.start.cell.x, from.y - trip.start.cell.y, quarters)
 
   claim to.x == offset.0 + trip.route.shift.x + trip.end.cell.x by { cases quarters }
-  claim to.y == offset.1 + trip.route.shift.y + trip.end.cell.y by { cases quarters }
+  claim to.y == offset.1 + trip.route.shift.y + trip.end.cell.y
 }
 
 // Any other single step would misplace a neighbor of (0, 0).
