@@ -121,6 +121,14 @@ fn about_origin(matrix: Matrix) -> Plan {
   }
 
   plans = candidates(matrix).map(steps => measured(matrix, steps))
+
+  // A turn's own step is exact, so the best plan is too.
+  prove every quarters in 0..4 {
+    if matrix.is_turn(quarters) {
+      any plan in plans { plan.distance == 0.0 and plan.steps.size <= min(quarters, 1) }
+    }
+  }
+
   best = plans.min_by(plan => (plan.max_error(), plan.steps.size))
     else panic("the shears fit when the largest entry is the middle slope")
   prove every quarters in 0..4 {
