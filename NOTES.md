@@ -2,9 +2,9 @@
 
 ## Open questions about the spec
 - **May an inverse plan state more than it used to?** The ticket on five faults says that no plan
-  should, and also asks for the best factoring, which fixes what the inverse states. We took it to
-  mean the plans that you ask for. So (0.9, -0.1, -2.6, 1.4) went from 1.2909 to 1.1046, and its
-  inverse from 2.5341 to 2.574.
+  should, but also asks for the best factoring, and that settles what the inverse states. We took it
+  to mean the plans from `Plan.of` and `Plan.rotation`. So (0.9, -0.1, -2.6, 1.4) went from 1.2909
+  to 1.1046, and its inverse from 2.5341 to 2.574.
 
 ## Rules that must always hold
 1. No two of my cells ever land on the same place, and none is lost or made up.
@@ -44,9 +44,9 @@
 - For rule 13, a matrix is a rotation if xx is within 1e-13 of yy, and xy of -yx. Its angle may pass
   the limit by 1e-13 radians, so that 90.0001 counts. A slight shear or squeeze isn't a rotation.
 - The factorings that are always tried are whole shears, then up to three shears that may round, and
-  then a quarter turn. The best one that ends with any whole matrix is tried too, if whole shears can
-  bring the map down to a stretch of about 10, and if it states less than those for any target. It
-  isn't tried if it has only one shear that rounds and the pivot or target has a fraction.
+  then a quarter turn. The best one that ends with any whole matrix is tried too, if whole shears
+  can bring the map down to a stretch of about 10, and if it states less than those for any target.
+  It isn't tried if it has only one shear that rounds and the pivot or target has a fraction.
 - A refused move drops the values that it was given, so those that can't be copied are lost.
 - A matrix's determinant may differ from 1 or -1 only by the noise of floats: 1e-12 of the size of
   its two products, and never more than 0.01.

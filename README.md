@@ -73,7 +73,7 @@ pivot defaults to (0, 0), and the target to the pivot.
 A rotation within 0.0001 degrees of a multiple of 90, as a right angle in 32-bit radians is, doesn't
 tear a sprite. Each cell that's within 2,048 of the pivot on each axis lands just where that multiple
 puts it, whether you give an angle or a matrix. The ideal positions still follow the angle that you
-gave, and the plan may state up to 0.01 more than the smallest distance.
+gave, and the plan may state up to 0.01 more than it otherwise would.
 
 If a map stretches up to 10 times, and its pivot and target are (0, 0), its plan states no more than
 0.001 over the best factoring into any whole matrix, up to three shears that may round, and any whole
@@ -107,8 +107,8 @@ sure of keeping those, try the move first on their places alone, or on a grid of
 The demo turns a sprite of odd size and one of even size about their middles, by a plan and by plain
 rounding. On one core, planning a rotation takes about 0.1 ms, or 0.16 ms if the pivot or target has
 a fraction. Most other maps take under 1 ms, and the slowest that we've found takes under 20 ms.
-Moving a grid takes about 30 ns a cell, or half a second for 4096 by 4096, with or without
-a canvas. While it's moved, a grid needs 12 bytes of scratch space for each place.
+Moving a grid takes about 30 ns a cell, or half a second for 4096 by 4096, with or without a canvas.
+While it's moved, a grid needs 12 bytes of scratch space for each place.
 
 ## What's proved
 These hold for every call that returns. proved.stet has the rules that span several calls. The rules
@@ -145,7 +145,8 @@ Of a plan from `Plan.of` or `Plan.rotation`:
   for the four matrices and the multiples of 90 from -360 to 360, and only tested for larger angles.
 - **Nor does a rotation that's taken to be a hair off one.** About any pivot and target, each cell
   within 2,048 of the pivot on each axis lands where that quarter turn puts it, or is refused by
-  both. Telling which angles and matrices are within 0.0001 degrees, and of which turn, is only tested.
+  both. Telling which angles and matrices are within 0.0001 degrees, and of which turn, is only
+  tested.
 - **Of the factorings that are tried, the smallest bound wins,** and then the fewest steps. They're
   compared with the whole parts of the pivot and target left out, and for a matrix of whole numbers,
   about (0, 0). Which ones are tried, and how well each is fitted to the pivot and target, is only
@@ -160,7 +161,7 @@ Of grids:
   corner, and fail exactly when the rows are ragged or out of range. `get` and `values` read them
   back, and `values` puts the background in the holes.
 - **Taking a grid apart gives each value once, in its place.** `into_slots` has one item for each
-  place in the frame, which is what `get` finds there. This is also proved for a type that can't be
+  place in the frame, which is what `get` finds there. This one is proved for a type that can't be
   copied.
 - **Without a canvas, a moved grid gets the smallest frame that holds its cells.** If no cell is
   refused, it fails with `TooLarge` exactly when that frame has more than `max_area` places, and
@@ -174,7 +175,8 @@ Of grids:
 The error bound is proved in exact integers, and then floats take its square root and round it up.
 Whenever a plan is made, that float is checked against the bound in exact arithmetic, and planning
 would panic if it fell short. Planning about a pivot also drops trailing zeros from its exact
-numbers, and would panic if it dropped anything else. That neither happens is only tested.
+numbers, and would panic if it dropped anything else. Planning a hair off a quarter turn checks that
+its slopes are slight, and would panic if they weren't. That none of these happens is only tested.
 
 ## What's only tested
 - That an angle's matrix has the right sine and cosine, apart from quarter turns. `max_error` has a
