@@ -1,6 +1,18 @@
 import ./matrix { Matrix }
+import ./tests/helpers { Ticket, at }
 
-fn at(x: i32, y: i32) -> Point { Point { x, y } }
+type Side = Int where 1 <= it <= 12
+
+fn cells_of(grid: Grid<u8>) -> Map<Point, u8> {
+  var cells = Map<Point, u8>()
+  for y in grid.frame.top..grid.frame.top + grid.frame.height {
+    for x in grid.frame.left..grid.frame.left + grid.frame.width {
+      if grid.get(at(i32(x), i32(y))) is some(value) { cells[at(i32(x), i32(y))] = value }
+    }
+  }
+
+  cells
+}
 
 test "a grid holds its values row by row, from its corner" {
   grid = Grid<Int>.of([1, 2, 3, 4, 5, 6], width: 3, corner: at(-1, 10))
@@ -62,8 +74,6 @@ test "a quarter turn stands a grid on its side" {
   expect turned.values(background: 0) == [4, 1, 5, 2, 6, 3]
 }
 
-type Side = Int where 1 <= it <= 12
-
 test "a full grid comes back whole" (width: Side, height: Side, x: i16, y: i16, tenths: i16) {
   grid = Grid.of(List.filled_by(width * height, i => "cell {i}"), width, at(x, y))
   rotation = Plan.rotation(F64(tenths) / 10.0)
@@ -88,19 +98,6 @@ test "a grid moves as its cells do, into the smallest frame" (rows: List<[u8?; 3
     expect ys.min() == Int(top) and ys.max() == top + height - 1
   }
 }
-
-fn cells_of(grid: Grid<u8>) -> Map<Point, u8> {
-  var cells = Map<Point, u8>()
-  for y in grid.frame.top..grid.frame.top + grid.frame.height {
-    for x in grid.frame.left..grid.frame.left + grid.frame.width {
-      if grid.get(at(i32(x), i32(y))) is some(value) { cells[at(i32(x), i32(y))] = value }
-    }
-  }
-
-  cells
-}
-
-unique type Ticket { number: Int }
 
 test "a grid can hold values that can't be copied, or that are optional themselves" {
   tickets = Grid<Ticket>.of([Ticket { number: 7 }], width: 1, corner: at(2, 0))

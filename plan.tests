@@ -1,4 +1,4 @@
-fn at(x: i32, y: i32) -> Point { Point { x, y } }
+import ./tests/helpers { at }
 
 fn plan_of(xx: F64, xy: F64, yx: F64, yy: F64) -> Plan { Plan.of(Matrix { xx, xy, yx, yy }) }
 

@@ -2,6 +2,9 @@
 
 import big { Integer }
 import random
+import ./tests/helpers {
+  Ticket, at, ceiling, frame, grid_of, landing, origin, places_of, position, rows_of,
+}
 
 // Near the origin, spread over the whole range, and at its corners.
 fn sample_points(seed: Int) -> List<Point> {
@@ -41,8 +44,6 @@ fn exactly(n: F64) -> Integer {
 fn in_cells(gap: Integer) -> F64 {
   (gap.shr(2200).to_float() else panic("it's finite")).ldexp(-200)
 }
-
-const origin = Position { x: 0.0, y: 0.0 }
 
 fn miss(
   ideal: Matrix,
@@ -213,8 +214,6 @@ test "labeled cells each get their own place, and come back" (
   expect rotation.move_points(Set.of(cells.keys())).keys() == moved.keys()
 }
 
-unique type Ticket { number: Int }
-
 test "values that can't be copied are moved" {
   var cells = Map<Point, Ticket>()
   cells[Point { x: 2, y: 0 }] = Ticket { number: 7 }
@@ -338,8 +337,6 @@ fn check_every_column(m: Matrix, slack: F64) {
     }
   }
 }
-
-fn ceiling(x: F64) -> Int { x.ceil().to_int() else panic("it's small") }
 
 test "no whole shears would give a map that stretches up to 50 times a smaller bound" (seed: u32) {
   var rng = random.new(seed)
@@ -560,14 +557,6 @@ test "each failure says what went wrong" {
   expect "{off_canvas}" == "the cell at (3, -4) would land outside the canvas, at (5, 7)"
 }
 
-fn at(x: i32, y: i32) -> Point { Point { x, y } }
-
-fn position(x: F64, y: F64) -> Position { Position { x, y } }
-
-fn rows_of(grid: Grid<Char>) -> List<Text> {
-  grid.rows(background: '.').map(row => row.map(letter => "{letter}").join(""))
-}
-
 test "a square grid is quarter-turned about its middle in place" {
   grid = Grid.of("abcdefghijklmnop".char_list(), width: 4)
   expect grid.frame.middle() == position(1.5, 1.5)
@@ -781,10 +770,6 @@ fn plus(place: Point, by: Point) -> Point? {
   at(try i32.of(Int(place.x) + by.x), try i32.of(Int(place.y) + by.y))
 }
 
-fn landing(plan: Plan, from: Point) -> Point? {
-  plan.move(from) catch _ { none }
-}
-
 // Lengths of up to 4 cells, in units of 2^-18, stay exact wherever they're moved to.
 type Short = Int where 0 <= it < 1 << 20
 
@@ -864,16 +849,6 @@ test "sets, maps and grids move about a pivot as their places do" (seed: u32) {
   expect cells.size == 30 and plan.move_points(Set.of(places)).keys() == cells.keys()
   for to, from in cells { expect plan.move(from) == to and grid.get(to) == from }
   expect grid.moved_by(plan.inverse()).values(background: at(-1, -1)) == places
-}
-
-fn frame(left: i32, top: i32, width: Size, height: Size) -> Frame {
-  Frame { left, top, width, height }
-}
-
-// A dot is a hole.
-fn grid_of(rows: [Text]) -> Grid<Char> {
-  letters = rows.flat_map(row => row.char_list())
-  Grid.with_holes(letters.map(c => if c == '.' { none } else { some(c) }), width: rows[0].size)
 }
 
 test "a grid that's moved onto a canvas has that frame, with holes where no cell lands" {
@@ -982,12 +957,6 @@ test "values that can't be copied, or that are optional themselves, move onto a 
   expect tickets.moved_onto(plan, canvas).get(at(0, 2))?.number == 7
   blanks = Grid<Int?>.of([none, none], width: 2).moved_onto(plan, canvas)
   expect blanks.get(at(0, 1)) is some(none) and blanks.get(at(1, 1)) is none
-}
-
-fn places_of(area: Frame) -> List<Point> {
-  List.filled_by(area.width * area.height, i => {
-    at(i32(area.left + i % area.width), i32(area.top + i / area.width))
-  })
 }
 
 // How far an edge of the canvas is outside the cells. At -1, it cuts some off.

@@ -1,9 +1,8 @@
 import ./position { Position }
 import ./steps { move }
+import ./tests/helpers { at }
 
 const three_tenths = Slope { whole: 0, fraction: scale / 10 * 3 }
-
-fn at(x: i32, y: i32) -> Point { Point { x, y } }
 
 fn spot(x: F64, y: F64) -> Spot { Position { x, y }.spot() }
 

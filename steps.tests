@@ -1,6 +1,6 @@
-const one_half = Slope { whole: 0, fraction: scale / 2 }
+import ./tests/helpers { at }
 
-fn at(x: i32, y: i32) -> Point { Point { x, y } }
+const one_half = Slope { whole: 0, fraction: scale / 2 }
 
 test "turns and the mirror are exact" {
   expect move([:turn(1)], at(3, 1)) == at(-1, 3)
