@@ -5,98 +5,12 @@ import random
 import ./tests/helpers {
   Ticket, at, ceiling, frame, grid_of, landing, origin, places_of, position, rows_of,
 }
-
-// Near the origin, spread over the whole range, and at its corners.
-fn sample_points(seed: Int) -> List<Point> {
-  var rng = random.new(seed), points = List<Point>()
-  for bits in 1..=32 {
-    for _ in 0..4 {
-      x = rng.below(1 << bits) - (1 << (bits - 1))
-      y = rng.below(1 << bits) - (1 << (bits - 1))
-      points.push(Point { x: i32(x), y: i32(y) })
-    }
-  }
-
-  edges = [i32.min_value(), 0, i32.max_value()]
-  points + edges.flat_map(x => edges.map(y => Point { x, y }))
+import ./tests/model { check_rules, exact_gaps, in_cells, miss, product, textbook_rotation }
+import ./tests/samples {
+  Fourths, Hundredths, SlopeBits, Stretch, factored_map, mirror, sample_points, shear_chain,
+  sheared, some_angle, some_map, some_position, steep_map, turned_squeeze, whole_map,
+  with_narrow_band,
 }
-
-// The place of `to`, less the ideal position of `from`. A cell is 2^2400 of these units.
-fn exact_gaps(
-  m: Matrix,
-  from: Point,
-  to: Point,
-  pivot: Position,
-  target: Position,
-) -> (Integer, Integer) {
-  x = exactly(F64(from.x)).sub(exactly(pivot.x))
-  y = exactly(F64(from.y)).sub(exactly(pivot.y))
-  ideal_x = exactly(target.x).shl(1200).add(exactly(m.xx).mul(x)).add(exactly(m.xy).mul(y))
-  ideal_y = exactly(target.y).shl(1200).add(exactly(m.yx).mul(x)).add(exactly(m.yy).mul(y))
-  (Integer.from_int(to.x).shl(2400).sub(ideal_x), Integer.from_int(to.y).shl(2400).sub(ideal_y))
-}
-
-fn exactly(n: F64) -> Integer {
-  (digits, exponent) = n.frexp()
-  (Integer.from_float(digits.ldexp(53)) else panic("it's finite")).shl(exponent - 53 + 1200)
-}
-
-fn in_cells(gap: Integer) -> F64 {
-  (gap.shr(2200).to_float() else panic("it's finite")).ldexp(-200)
-}
-
-fn miss(
-  ideal: Matrix,
-  from: Point,
-  to: Point,
-  pivot: Position = origin,
-  target: Position = origin,
-) -> F64 {
-  (x, y) = exact_gaps(ideal, from, to, pivot, target)
-  in_cells(x).hypot(in_cells(y))
-}
-
-fn check_rules(
-  forth: Plan,
-  ideal: Matrix,
-  points: [Point],
-  pivot: Position = origin,
-  target: Position = origin,
-) {
-  back = forth.inverse()
-  error = forth.max_error()
-  expect back.inverse().matrix == forth.matrix and back.inverse().max_error() == error
-  expect (forth.pivot, forth.target, back.pivot, back.target) == (pivot, target, target, pivot)
-  for from in points {
-    to = forth.move(from) catch _ {
-      // Only a cell that might land outside the range may be refused.
-      (x, y) = exact_gaps(ideal, from, at(0, 0), pivot, target)
-      expect max(in_cells(x).abs(), in_cells(y).abs()) + error >= F64(1 << 31)
-      continue
-    }
-
-    expect miss(ideal, from, to, pivot, target) <= error
-    expect back.move(to) == from
-    expect miss(back.matrix, to, from, pivot: target, target: pivot) <= back.max_error()
-  }
-}
-
-fn textbook_rotation(degrees: F64) -> Matrix {
-  radians = degrees.to_radians()
-  Matrix { xx: radians.cos(), xy: -radians.sin(), yx: radians.sin(), yy: radians.cos() }
-}
-
-fn product(a: Matrix, b: Matrix) -> Matrix {
-  Matrix {
-    xx: a.xx * b.xx + a.xy * b.yx,
-    xy: a.xx * b.xy + a.xy * b.yy,
-    yx: a.yx * b.xx + a.yy * b.yx,
-    yy: a.yx * b.xy + a.yy * b.yy,
-  }
-}
-
-type Hundredths = Int where -36_000 <= it <= 36_000
-type Stretch = Int where 1 <= it <= 1_000_000
 
 test "a rotation keeps the rules" (angle: Hundredths, seed: u16) {
   degrees = F64(angle) / 100.0
@@ -104,7 +18,6 @@ test "a rotation keeps the rules" (angle: Hundredths, seed: u16) {
   check_rules(Plan.rotation(degrees), ideal, sample_points(seed))
 }
 
-// Every map that preserves area is a rotation, a squeeze and another rotation, and maybe a mirror.
 test "any map keeps the rules" (
   before: Hundredths,
   stretch: Stretch,
@@ -112,10 +25,8 @@ test "any map keeps the rules" (
   is_mirrored: Bool,
   seed: u16,
 ) {
-  xx = F64(stretch) / 10.0
-  squeeze = Matrix { xx, xy: 0.0, yx: 0.0, yy: (if is_mirrored { -1.0 } else { 1.0 }) / xx }
-  squeezed = product(squeeze, Matrix.rotation(F64(before) / 100.0))
-  ideal = product(Matrix.rotation(F64(after) / 100.0), squeezed)
+  handedness = if is_mirrored { -1.0 } else { 1.0 }
+  ideal = turned_squeeze(F64(before) / 100.0, F64(stretch) / 10.0, handedness, F64(after) / 100.0)
   check_rules(Plan.of(ideal), ideal, sample_points(seed))
 }
 
@@ -133,24 +44,6 @@ test "the steepest and the slightest maps keep the rules" {
   check_rules(Plan.of(ideal), ideal, sample_points(1))
 }
 
-// A steep map refuses nearly every cell, so this adds those that it brings near the origin.
-fn with_narrow_band(points: [Point], plan: Plan) -> List<Point> {
-  back = plan.inverse()
-  var all = copy points
-  for to in points {
-    all.push(back.move(to) catch _ { continue })
-  }
-
-  all
-}
-
-fn steep_map(edit rng: random.Rng, handedness: F64) -> Matrix {
-  xx = (rng.float() * 30.9).exp2()
-  squeeze = Matrix { xx, xy: 0.0, yx: 0.0, yy: handedness / xx }
-  before = 90.0 * F64(rng.below(4)) + 90.0 * (-rng.float() * 60.0).exp2()
-  product(Matrix.rotation(rng.float() * 360.0), product(squeeze, Matrix.rotation(before)))
-}
-
 test "a map keeps the rules however steep it is, or near to an axis" (seed: u32) {
   var rng = random.new(seed)
   ideal = steep_map(edit rng, each(1.0, -1.0))
@@ -158,21 +51,6 @@ test "a map keeps the rules however steep it is, or near to an axis" (seed: u32)
   // Rounding in those products changes the area of some of the steepest, which have no plan.
   plan = Plan.of(ideal) catch :changes_area(_) { return }
   check_rules(plan, ideal, with_narrow_band(sample_points(seed), plan))
-}
-
-// Whole shears of up to this many bits are multiplied together for as long as the entries fit.
-type SlopeBits = Int where 1 <= it <= 31
-
-fn whole_map(edit rng: random.Rng, handedness: Int, bits: SlopeBits, shears: Size = 100) -> Matrix {
-  var xx = handedness, xy = 0, yx = 0, yy = 1
-  for _ in 0..shears {
-    slope = rng.below((2 << bits) + 1) - (1 << bits)
-    (next_x, next_y) = (yx + slope * xx, yy + slope * xy)
-    if max(next_x.abs(), next_y.abs()) > i32.max_value() { continue }
-    (xx, xy, yx, yy) = (next_x, next_y, -xx, -xy)
-  }
-
-  Matrix { xx: F64(xx), xy: F64(xy), yx: F64(yx), yy: F64(yy) }
 }
 
 test "a matrix of whole numbers is exact, up to the largest" (bits: SlopeBits, seed: u32) {
@@ -310,13 +188,9 @@ test "no arrangement at any stage would give a map a smaller bound" (
   slopes: [Sixteenths; 4],
   is_mirrored: Bool,
 ) {
-  var matrix = Matrix.rotation(0.0)
-  for slope in slopes {
-    matrix = product(matrix, Matrix { xx: F64(slope) / 16.0, xy: -1.0, yx: 1.0, yy: 0.0 })
-  }
-
-  mirror = Matrix { xx: if is_mirrored { -1.0 } else { 1.0 }, xy: 0.0, yx: 0.0, yy: 1.0 }
-  expect Plan.of(product(matrix, mirror)).max_error() < least_at_any_stage(matrix) + 0.0002
+  matrix = shear_chain(slopes.map(slope => F64(slope) / 16.0))
+  plan = Plan.of(product(matrix, mirror(if is_mirrored { -1.0 } else { 1.0 })))
+  expect plan.max_error() < least_at_any_stage(matrix) + 0.0002
 }
 
 // Whole shears can make a column out of any whole mix of the two that has no common factor. Its
@@ -340,26 +214,13 @@ fn check_every_column(m: Matrix, slack: F64) {
 
 test "no whole shears would give a map that stretches up to 50 times a smaller bound" (seed: u32) {
   var rng = random.new(seed)
-  xx = F64(50).pow(rng.float())
-  squeeze = Matrix { xx, xy: 0.0, yx: 0.0, yy: each(1.0, -1.0) / xx }
-  before = Matrix.rotation(each(0.0, rng.float() * 360.0))
-  m = product(Matrix.rotation(rng.float() * 360.0), product(squeeze, before))
+  stretch = F64(50).pow(rng.float())
+  before = each(0.0, rng.float() * 360.0)
+  m = turned_squeeze(before, stretch, each(1.0, -1.0), after: rng.float() * 360.0)
 
   // The last bits of a skewed matrix change its area, which no steps can follow across the range.
   noise = F64.epsilon() * ((m.xx * m.yy).abs() + (m.xy * m.yx).abs())
   check_every_column(m, slack: noise.ldexp(32))
-}
-
-// Simple fractions often have a column whose slopes come out whole, and so don't round.
-type Fourths = Int where -12 <= it <= 12
-
-fn sheared(slopes: [Fourths]) -> Matrix {
-  var matrix = Matrix.rotation(0.0)
-  for slope in slopes {
-    matrix = product(matrix, Matrix { xx: F64(slope) / 4.0, xy: -1.0, yx: 1.0, yy: 0.0 })
-  }
-
-  matrix
 }
 
 test "nor would they for a map of simple fractions" (slopes: [Fourths; 3]) {
@@ -440,7 +301,7 @@ fn roundings_despite_noise(slope: F64) -> [F64; 2] {
 // last does. So this tries every pair of whole matrices that could beat the plan.
 fn check_every_factoring(matrix: Matrix) {
   plan = Plan.of(matrix)
-  m = product(matrix, Matrix { xx: matrix.determinant().round(), xy: 0.0, yx: 0.0, yy: 1.0 })
+  m = product(matrix, mirror(matrix.determinant().round()))
   befores = whole_matrices(m, 2.0 * plan.max_error()).map(before => product(m, before))
   for after in whole_matrices(Matrix.rotation(0.0), 2.0 * plan.max_error()) {
     if after.yx < 0.0 { continue }  // Negating both matrices changes nothing.
@@ -450,28 +311,9 @@ fn check_every_factoring(matrix: Matrix) {
 
 test "no factoring would give a map that stretches up to 10 times a smaller bound" (seed: u32) {
   var rng = random.new(seed)
-  xx = min(F64(12).pow(rng.float()), 10.0)
-  squeeze = Matrix { xx, xy: 0.0, yx: 0.0, yy: each(1.0, -1.0) / xx }
-  (before, after) = (Matrix.rotation(rng.float() * 360.0), Matrix.rotation(rng.float() * 360.0))
-  check_every_factoring(product(after, product(squeeze, before)))
-}
-
-// A map that's made of whole matrices and this many shears in hundredths, which floats can't hold.
-fn factored_map(edit rng: random.Rng, shears: Size) -> Matrix {
-  loop {
-    var matrix = whole_map(edit rng, rng.below(2) * 2 - 1, bits: 1, shears: rng.below(4))
-    for _ in 0..shears {
-      slope = F64(rng.below(101) - 50).ldexp(-rng.below(3)) / 100.0
-      matrix = product(Matrix { xx: slope, xy: -1.0, yx: 1.0, yy: 0.0 }, matrix)
-    }
-
-    matrix = product(whole_map(edit rng, 1, bits: 1, shears: rng.below(6)), matrix)
-
-    // The squares of the entries add up to those of the greatest and the least stretch.
-    if matrix.xx.hypot(matrix.yx).hypot(matrix.xy.hypot(matrix.yy)) <= F64(10).hypot(0.1) {
-      return matrix
-    }
-  }
+  stretch = min(F64(12).pow(rng.float()), 10.0)
+  (before, after) = (rng.float() * 360.0, rng.float() * 360.0)
+  check_every_factoring(turned_squeeze(before, stretch, each(1.0, -1.0), after))
 }
 
 test "nor would one for a map that needs fewer than three shears to round" (seed: u32) {
@@ -503,11 +345,9 @@ test "no factoring would give a rotation a smaller bound" {
 
 // The exact plan for a whole matrix is also a factoring of any map near that one.
 fn check_nearly_whole(seed: Int, handedness: F64) {
-  var rng = random.new(seed), whole = Matrix { xx: handedness, xy: 0.0, yx: 0.0, yy: 1.0 }
-  for _ in 0..rng.below(4) {
-    whole = product(whole, Matrix { xx: F64(rng.below(7) - 3), xy: -1.0, yx: 1.0, yy: 0.0 })
-  }
-
+  var rng = random.new(seed)
+  slopes = List.filled_by(rng.below(4), _ => F64(rng.below(7) - 3))
+  whole = product(mirror(handedness), shear_chain(slopes))
   nudges = List.filled_by(3, _ => (rng.float() - 0.5).ldexp(-28 - rng.below(16)))
   nudge = Matrix { xx: 1.0 + nudges[0], xy: nudges[1], yx: nudges[2], yy: 1.0 - nudges[0] }
   nudged = product(nudge, whole)
@@ -649,34 +489,6 @@ test "a plan tells its pivot and target, and its words show any shifting" {
   expect "{plan}" == "shift by (-1, -1), turn 90 degrees, shift by (2, 1)"
   expect "{Plan.rotation(0.0, target: position(2.5, -0.25))}" == "shift by (3, 0)"
   expect "{Plan.rotation(0.0, pivot: middle)}" == "stay in place"
-}
-
-// Centers, corners, fractions of few bits or many, and ones a hair from a whole or a half.
-fn some_coordinate(edit rng: random.Rng, reach: Int) -> F64 {
-  whole =
-    F64([0, rng.below(20) - 10, rng.below(2 * reach) - reach, -reach, reach - 2][rng.below(5)])
-  hair = F64(rng.below(2) * 2 - 1).ldexp(-1 - rng.below([60, 1074][rng.below(2)]))
-  fraction = [0.0, 0.5, F64(rng.below(8)) / 8.0, rng.float(), 0.5 + hair][rng.below(5)]
-  if rng.below(8) == 0 { hair } else { whole + fraction }
-}
-
-fn some_position(edit rng: random.Rng, reach: Int = 1 << 31) -> Position {
-  position(some_coordinate(edit rng, reach), some_coordinate(edit rng, reach))
-}
-
-// Any angle, or one that's near enough to a quarter turn for some of its slopes to be whole.
-fn some_angle(edit rng: random.Rng) -> F64 {
-  if rng.below(2) == 0 { return rng.float() * 360.0 }
-  90.0 * F64(rng.below(4)) + (rng.float() - 0.5).ldexp(-rng.below(45))
-}
-
-fn some_map(edit rng: random.Rng) -> Matrix {
-  match rng.below(4) {
-    0 => Matrix.rotation(some_angle(edit rng))
-    1 => sheared(List.filled_by(rng.below(4), _ => rng.below(25) - 12))
-    2 => whole_map(edit rng, rng.below(2) * 2 - 1, 1 + rng.below(31), shears: rng.below(20))
-    else => steep_map(edit rng, F64(rng.below(2) * 2 - 1))
-  }
 }
 
 test "a map keeps the rules for any pivot and target" (seed: u32) {
