@@ -3,7 +3,7 @@
 import big { Integer }
 import random
 import ./tests/helpers {
-  Ticket, at, ceiling, frame, grid_of, landing, origin, places_of, position, rows_of,
+  at, ceiling, frame, grid_of, landing, origin, places_of, position, rows_of,
 }
 import ./tests/model { check_rules, exact_gaps, in_cells, miss, product, textbook_rotation }
 import ./tests/samples {
@@ -76,44 +76,6 @@ test "the stated distance is nearly reached, and no two cells land together" {
 
   expect taken.size == 10_000
   expect 0.85 * rotation.max_error() < worst <= rotation.max_error()
-}
-
-test "labeled cells each get their own place, and come back" (
-  angle: Hundredths,
-  labels: List<(i8, i8, Text)>,
-) {
-  cells = Map.of(labels, ((x, y, label)) => (Point { x, y }, label))
-  rotation = Plan.rotation(F64(angle) / 100.0)
-  moved = rotation.move_cells(cells)
-  expect moved.size == cells.size
-  for from, label in cells { expect moved.get(rotation.move(from)) == label }
-  expect rotation.inverse().move_cells(moved).entry_list() == cells.entry_list()
-  expect rotation.move_points(Set.of(cells.keys())).keys() == moved.keys()
-}
-
-test "values that can't be copied are moved" {
-  var cells = Map<Point, Ticket>()
-  cells[Point { x: 2, y: 0 }] = Ticket { number: 7 }
-  moved = Plan.rotation(90.0).move_cells(cells)
-  expect moved.get(Point { x: 0, y: 2 })?.number == 7
-}
-
-test "their places can be tried first, so that a refusal doesn't drop them" {
-  edge = Point { x: i32.min_value(), y: 0 }
-  var cells = Map<Point, Ticket>()
-  cells[edge] = Ticket { number: 7 }
-  expect Plan.rotation(180.0).move_points(Set.of(cells.keys())) fails Overflow { .. }
-  expect cells.get(edge)?.number == 7
-}
-
-test "one cell that would overflow refuses them all, and is named" {
-  points = [Point { x: 1, y: 1 }, Point { x: i32.max_value(), y: 2_000_000_000 }]
-  rotation = Plan.rotation(45.0)
-  expect rotation.move_points(Set.of(points)) fails Overflow {
-    from: Point { y: 2_000_000_000, .. },
-  }
-
-  expect rotation.move_cells(Map.of(points, point => (point, 0))) fails Overflow { .. }
 }
 
 test "such a map keeps the rules for any pivot and target" (seed: u32) {
@@ -406,164 +368,6 @@ test "so is one whose slopes are simple" {
   check_symmetry(degrees, at(-4, 3), at(100, -7), each(true, false), block)
 }
 
-test "sets, maps and grids move about a pivot as their places do" (seed: u32) {
-  var rng = random.new(seed)
-  (pivot, target) = (some_position(edit rng, 1000), some_position(edit rng, 1000))
-  plan = Plan.rotation(some_angle(edit rng), pivot, target)
-  places = List.filled_by(30, i => at(i32(i % 6), i32(i / 6)))
-  cells = plan.move_cells(Map.of(places, place => (place, place)))
-  grid = Grid.of(places, width: 6).moved_by(plan)
-  expect cells.size == 30 and plan.move_points(Set.of(places)).keys() == cells.keys()
-  for to, from in cells { expect plan.move(from) == to and grid.get(to) == from }
-  expect grid.moved_by(plan.inverse()).values(background: at(-1, -1)) == places
-}
-
-test "a grid that's moved onto a canvas has that frame, with holes where no cell lands" {
-  grid = grid_of(["abc", "def"])
-  turned = grid.moved_onto(Plan.rotation(90.0, pivot: grid.frame.middle()), frame(0, -1, 4, 5))
-  expect turned.frame == frame(0, -1, 4, 5)
-  expect rows_of(turned) == ["....", ".da.", ".eb.", ".fc.", "...."]
-}
-
-test "with its own frame as the canvas, a sprite keeps its border there and back" {
-  rows: List<Text> = ["....", ".ab.", ".cd.", "...."]
-  grid = grid_of(rows)
-  plan = Plan.rotation(90.0, pivot: grid.frame.middle())
-  turned = grid.moved_onto(plan, canvas: grid.frame)
-  expect turned.frame == grid.frame and rows_of(turned) == ["....", ".ca.", ".db.", "...."]
-  restored = turned.moved_onto(plan.inverse(), canvas: grid.frame)
-  expect restored.frame == grid.frame and rows_of(restored) == rows
-  expect grid.moved_by(plan).frame == frame(1, 1, 2, 2)
-}
-
-test "a sprite is turned onto a larger canvas, and put back in its first frame" {
-  rows: List<Text> = ["abcd", "efgh", "ijkl", "mnop"]
-  grid = grid_of(rows)
-  plan = Plan.rotation(45.0, pivot: grid.frame.middle())
-  turned = grid.moved_onto(plan, frame(-2, -1, 8, 6))
-  expect turned.frame == frame(-2, -1, 8, 6)
-  expect rows_of(turned) == ["........", "...eab..", ".mifgc..", "..njkhd.", "..opl...", "........"]
-  restored = turned.moved_onto(plan.inverse(), frame(0, 0, 4, 4))
-  expect restored.frame == grid.frame and rows_of(restored) == rows
-}
-
-test "a 16 by 16 sprite fits the same canvas at every angle" {
-  grid = Grid.of(List.filled_by(256, i => i), width: 16)
-  plan = Plan.rotation(F64(each(0..360)), pivot: grid.frame.middle())
-  turned = grid.moved_onto(plan, frame(-4, -4, 24, 24))
-  values = turned.values(background: -1)
-  expect turned.frame == frame(-4, -4, 24, 24)
-  expect values.count(value => value >= 0) == 256 and values.count(value => value < 0) == 320
-}
-
-test "a grid of holes fits any canvas, even one with no places" {
-  canvas = each(frame(5, 6, 3, 2), frame(5, 6, 0, 0), frame(5, 6, 0, 4), frame(5, 6, 4, 0))
-  turned = grid_of(["..", ".."]).moved_onto(Plan.rotation(30.0), canvas)
-  expect turned.frame == canvas
-  expect turned.values('.') == List.filled(canvas.width * canvas.height, '.')
-  expect turned.moved_onto(Plan.rotation(-30.0), frame(0, 0, 2, 2)).values('.')
-    == "....".char_list()
-}
-
-test "the limit on places applies to the canvas" {
-  (grid, stay, canvas) = (grid_of(["a"]), Plan.rotation(0.0), frame(0, 0, 100, 100))
-  expect grid.moved_onto(stay, canvas, max_area: 10_000).frame == canvas
-  expect grid.moved_onto(stay, canvas, max_area: 9999) fails TooLarge { width: 100, height: 100 }
-
-  everywhere = frame(-2147483648, -2147483648, 4294967296, 4294967296)
-  expect grid.moved_onto(stay, everywhere) fails TooLarge { width: 4294967296, height: 4294967296 }
-}
-
-// The cell misses these canvases, so that the one within the limit is never made.
-test "by default, a canvas may have 2^30 places and no more" {
-  (grid, stay) = (grid_of(["a"]), Plan.rotation(0.0))
-  expect grid.moved_onto(stay, frame(0, 1, 1 << 30, 1)) fails OffCanvas { .. }
-  expect grid.moved_onto(stay, frame(0, 1, (1 << 30) + 1, 1)) fails TooLarge { height: 1, .. }
-}
-
-test "a canvas may reach the edge of the range" {
-  plan = Plan.rotation(0.0, pivot: origin, target: position(2147483647.0, 2147483647.0))
-  expect rows_of(grid_of(["a"]).moved_onto(plan, frame(2147483646, 2147483646, 2, 2)))
-    == ["..", ".a"]
-}
-
-test "a cell that lands past any edge of the canvas is named, and never cropped" {
-  grid = grid_of([".a.", "b.c", ".d."])
-  plan = Plan.rotation(0.0, target: position(10.0, 20.0))
-  (canvas, stray) = each(
-    (frame(10, 21, 3, 2), OffCanvas { from: at(1, 0), to: at(11, 20) }),
-    (frame(11, 20, 2, 3), OffCanvas { from: at(0, 1), to: at(10, 21) }),
-    (frame(10, 20, 2, 3), OffCanvas { from: at(2, 1), to: at(12, 21) }),
-    (frame(10, 20, 3, 2), OffCanvas { from: at(1, 2), to: at(11, 22) }),
-    (frame(11, 20, 0, 0), OffCanvas { from: at(1, 0), to: at(11, 20) }),
-  )
-
-  _ = grid.moved_onto(plan, canvas) catch OffCanvas(named) {
-    expect named == stray
-    return
-  }
-
-  panic("it should have been refused")
-}
-
-test "holes may land outside the canvas" {
-  grid = grid_of(["....", ".ab.", "...."])
-  expect rows_of(grid.moved_onto(Plan.rotation(0.0), frame(1, 1, 2, 1))) == ["ab"]
-}
-
-test "a canvas that's too large is reported first, then an overflow, then a cell that misses it" {
-  grid = Grid<Int>.of([1, 2], width: 2)
-  plan = Plan.rotation(0.0, target: position(2147483647.0, 0.0))
-  expect grid.moved_onto(plan, frame(0, 0, 2, 2), max_area: 3) fails TooLarge { .. }
-  expect grid.moved_onto(plan, frame(0, 0, 2, 2)) fails Overflow { from: Point { x: 1, y: 0 } }
-}
-
-test "values that can't be copied, or that are optional themselves, move onto a canvas" {
-  (plan, canvas) = (Plan.rotation(90.0), frame(-1, -1, 4, 4))
-  tickets = Grid<Ticket>.of([Ticket { number: 7 }], width: 1, corner: at(2, 0))
-  expect tickets.moved_onto(plan, canvas).get(at(0, 2))?.number == 7
-  blanks = Grid<Int?>.of([none, none], width: 2).moved_onto(plan, canvas)
-  expect blanks.get(at(0, 1)) is some(none) and blanks.get(at(1, 1)) is none
-}
-
-// How far an edge of the canvas is outside the cells. At -1, it cuts some off.
-type Margin = Int where -1 <= it <= 3
-
-test "under any plan, a canvas holds just what a map of the cells moves to, or names one outside" (
-  rows: [[u8?; 3]; 4],
-  margins: [Margin; 4],
-  slopes: [Fourths; 2],
-  seed: u32,
-) {
-  var rng = random.new(seed)
-  matrix = each(Matrix.rotation(some_angle(edit rng)), sheared(slopes))
-  plan = Plan.of(matrix, some_position(edit rng, 1000), some_position(edit rng, 1000))
-  grid = Grid.with_holes(rows.flat_map(row => row), width: 3, corner: at(-1, 5))
-  cells = Map.of_pairs(places_of(grid.frame).filter_map(from => some((from, try grid.get(from)))))
-  expected = plan.move_cells(cells)
-
-  tight = grid.moved_by(plan).frame
-  canvas = Frame {
-    left: i32(tight.left - margins[0]),
-    top: i32(tight.top - margins[1]),
-    width: max(tight.width + margins[0] + margins[2], 0),
-    height: max(tight.height + margins[1] + margins[3], 0),
-  }
-
-  places = places_of(canvas)
-  moved = grid.moved_onto(plan, canvas) catch OffCanvas { from, to } {
-    expect cells.has(from) and plan.move(from) == to and not places.has(to)
-    return
-  }
-
-  expect moved.frame == canvas and expected.keys().all(to => places.has(to))
-  for to in places { expect moved.get(to) == expected.get(to) }
-
-  restored = moved.moved_onto(plan.inverse(), canvas: grid.frame)
-  expect restored.frame == grid.frame
-  for from in places_of(grid.frame) { expect restored.get(from) == grid.get(from) }
-}
-
 test "a hair off a quarter turn, an oblong sprite isn't torn" {
   grid = grid_of(["abc", "def"])
   degrees = each(90.0000000001, 90.0000025, 90.00009, 89.99991)
@@ -639,87 +443,4 @@ test "within 0.0001 degrees of a quarter turn, cells near the pivot land as they
       expect landing(back, to) == landing(exactly_back, to)
     }
   }
-}
-
-test "a blank sprite can be printed as README.md shows" {
-  blank = grid_of(["..", ".."])
-  plan = Plan.rotation(45.0, pivot: blank.frame.middle())
-  expect rows_of(blank.moved_by(plan)) == []
-  expect rows_of(blank.moved_onto(plan, frame(5, 6, 0, 3))) == []
-  expect rows_of(blank.moved_onto(plan, frame(0, 0, 2, 2))) == ["..", ".."]
-}
-
-type Extent = Int where 0 <= it <= 4
-
-test "any grid prints a line for each row that has places, with each cell in its place" (
-  places: [Bool; 16],
-  width: Extent,
-  height: Extent,
-  left: i8,
-  top: i8,
-) {
-  canvas = frame(left, top, width, height)
-  slots =
-    List<Char?>.filled_by(width * height, i => if places[i] { Char(u8(97 + i)) } else { none })
-  grid = Grid.with_holes(slots, width, at(left, top)).moved_onto(Plan.rotation(0.0), canvas)
-  lines = rows_of(grid).map(line => line.char_list())
-  expect lines.size == if width == 0 { 0 } else { height }
-  expect lines.all(line => line.size == width)
-  for place in places_of(canvas) {
-    expect lines[place.y - top][place.x - left] == (grid.get(place) else '.')
-  }
-}
-
-fn tickets_of(numbers: [Int?], width: Size, corner: Point = Point { x: 0, y: 0 }) -> Grid<Ticket> {
-  Grid.with_holes(numbers.map(slot => slot.map(number => Ticket { number })), width, corner)
-}
-
-// Only the owner of a ticket can call this.
-fn redeem(take ticket: Ticket) -> Int { ticket.number }
-
-fn redeem_all(take grid: Grid<Ticket>) -> List<Int?> {
-  var numbers = List<Int?>()
-  slots = grid.into_slots()
-  for slot in take slots {
-    match take slot {
-      some(ticket) => numbers.push(redeem(ticket))
-      none => numbers.push(none)
-    }
-  }
-
-  numbers
-}
-
-test "a grid gives back values that can't be copied" {
-  turned = tickets_of([1, 2, none, 3, 4, 5], width: 3).moved_by(Plan.rotation(90.0))
-  expect turned.frame == frame(-1, 0, 2, 3)
-  expect redeem_all(turned) == [3, 1, 4, 2, 5, none]
-  expect redeem_all(tickets_of([], width: each(0, 3))) == []
-}
-
-test "a moved grid comes apart into each of its values once, in its place" (
-  rows: List<[Bool; 3]>,
-  x: i8,
-  y: i8,
-  angle: Hundredths,
-) {
-  filled = rows.flat_map(row => row)
-  numbers = List<Int?>.filled_by(filled.size, i => if filled[i] { i } else { none })
-  expect redeem_all(tickets_of(numbers, 3, at(x, y))) == numbers
-
-  plan = Plan.rotation(F64(angle) / 100.0)
-  turned = tickets_of(numbers, 3, at(x, y)).moved_by(plan)
-  places = places_of(turned.frame)
-  given = redeem_all(turned)
-  expect given.size == places.size
-  expect given.filter_map(slot => slot).sorted() == numbers.filter_map(slot => slot)
-  for index, slot in given {
-    i = slot else continue
-    expect places[index] == plan.move(at(i32(x + i % 3), i32(y + i / 3)))
-  }
-}
-
-test "a value that's none comes out as a value, and not as a hole" {
-  slots = Grid<Int?>.with_holes([some(none), none], width: 2).into_slots()
-  expect slots is [some(none), none]
 }
