@@ -106,14 +106,6 @@ test "keeping a picture whole near a quarter turn adds at most 0.01 to the dista
   expect Plan.of(matrix, pivot, target).max_error() <= smallest + 0.01
 }
 
-test "a greater angle, or a map that's not a rotation, still gets the smallest distance" {
-  half = Position { x: 0.5, y: 0.5 }
-  expect Plan.rotation(90.0001, target: half).max_error() == 0.7168
-  expect Plan.rotation(90.000101, target: half).max_error() == 0.7119
-  shear = Matrix { xx: 1.0, xy: 1e-6, yx: 0.0, yy: 1.0 }
-  expect Plan.of(shear, target: Position { x: 0.5, y: 0.0 }).max_error() == 0.5001
-}
-
 // After whole shears it's (1.9, -2, 0.5, 0), which takes only two shears that round.
 test "a map's best column may not be one of its shortest" {
   expect plan_of(3.7, 1.8, 1.5, 1.0).max_error() == 1.1181

@@ -8,6 +8,10 @@ pub fn at(x: i32, y: i32) -> Point { Point { x, y } }
 
 pub fn position(x: F64, y: F64) -> Position { Position { x, y } }
 
+pub fn moved_by(place: Position, by: Point) -> Position {
+  position(place.x + F64(by.x), place.y + F64(by.y))
+}
+
 pub fn frame(left: i32, top: i32, width: Size, height: Size) -> Frame {
   Frame { left, top, width, height }
 }
