@@ -7,7 +7,6 @@ import ./model { product }
 
 // An angle, in hundredths of a degree.
 pub type Hundredths = Int where -36_000 <= it <= 36_000
-pub type Stretch = Int where 1 <= it <= 1_000_000
 
 // A matrix that negates x if the handedness is -1, and changes nothing if it's 1.
 pub fn mirror(handedness: F64) -> Matrix { Matrix { xx: handedness, xy: 0.0, yx: 0.0, yy: 1.0 } }
