@@ -44,7 +44,7 @@ test "a hole has no cell, and shows the background" {
   expect grid.values(background: 9) == [1, 9, 9, 4]
 }
 
-test "the values have to make whole rows" {
+test "a grid's values have to make whole rows" {
   expect Grid<Int>.of([1, 2, 3], width: each(0, 2, 4)) fails :ragged
   expect Grid<Int>.of([], width: each(0, 2)).frame.height == 0
 }

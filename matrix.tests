@@ -107,7 +107,7 @@ test "a matrix that flattens the plane is refused once it's normalized" {
   expect flat.normalized().problem() == :not_finite
 }
 
-test "so is every flat matrix of tenths" {
+test "a matrix of tenths is refused once it's normalized exactly if it's flat" {
   var count = 0
   for digits in 0..9 * 9 * 9 * 9 {
     [a, b, c, d] = [1, 9, 81, 729].map(place => digits / place % 9 + 1) else panic("there are four")
@@ -122,7 +122,7 @@ test "so is every flat matrix of tenths" {
 type Decades = Int where -140 <= it <= 140
 
 // Such a matrix is a column times a row, with each entry rounded.
-test "so is any other, at any scale" (seed: u32, decades: Decades) {
+test "a flat matrix of any scale is refused once it's normalized" (seed: u32, decades: Decades) {
   var rng = random.new(seed)
   factors = List.filled_by(4, _ => (rng.float() - 0.5).ldexp(rng.below(20)) * F64(10).powi(decades))
   [a, b, c, d] = factors else panic("there are four")
@@ -153,15 +153,15 @@ test "a matrix can be normalized though its determinant is too large or small fo
 // Any i8 can be scaled by these powers of 2 without losing a bit.
 type Exponent = Int where -1074 <= it <= 1016
 
+fn scaled(entries: [i8; 4], exponent: Exponent) -> Matrix {
+  floats = entries.map(entry => F64(entry).ldexp(exponent))
+  of(floats[0], floats[1], floats[2], floats[3])
+}
+
 test "a matrix is normalized to the same one at any scale" (entries: [i8; 4], exponent: Exponent) {
   if Int(entries[0]) * entries[3] == Int(entries[1]) * entries[2] { return }
   expect scaled(entries, exponent).normalized() == scaled(entries, 0).normalized()
   expect scaled(entries, exponent).normalized().problem() is none
-}
-
-fn scaled(entries: [i8; 4], exponent: Exponent) -> Matrix {
-  floats = entries.map(entry => F64(entry).ldexp(exponent))
-  of(floats[0], floats[1], floats[2], floats[3])
 }
 
 test "a matrix that preserves area is left alone, however far apart its entries are" {

@@ -36,7 +36,7 @@ test "no rotation states an error of more than 1.12 cells" {
 }
 
 // A slope that's wrongly taken for a whole number adds up to whole cells far from the origin.
-test "nor does one at any distance from a quarter turn" {
+test "a rotation states at most 1.12 cells however near it is to a quarter turn" {
   nudge = each(1.0, -1.0) * F64(1).ldexp(-each(0..60))
   expect Plan.rotation(each(0.0, 90.0, 180.0, 270.0) + nudge).max_error() <= 1.12
 }
@@ -77,7 +77,7 @@ test "the chosen factoring has the smallest stated error" {
   expect errors.min() != errors.max()
 }
 
-test "so it has for a target with fractions" {
+test "for a target with fractions, the chosen route has the smallest stated error" {
   matrix = Matrix { xx: 0.95, xy: 0.025, yx: -0.1, yy: 1.05 }
   target = Position { x: 0.25, y: each(0.0, 0.25, 0.5, 0.75) }
   errors = routes(matrix, origin.spot(), target.spot())
@@ -150,7 +150,7 @@ test "the search never makes a plan state more, wherever the target is" (
   expect Plan.of(matrix, origin, target).max_error() <= without_search(matrix, target).max_error()
 }
 
-test "nor does a lone shear that it finds, which can't absorb a target's fractions" {
+test "the search's lone shear isn't used for fractions, which it can't absorb" {
   matrix = Matrix {
     xx: -4.8666666666668315,
     xy: 1.9999999999998344,
@@ -162,12 +162,12 @@ test "nor does a lone shear that it finds, which can't absorb a target's fractio
   expect Plan.of(matrix, pivot, target).max_error() == 1.1406
 }
 
-test "a plan with fractions gains from the search too" {
+test "a plan whose pivot has fractions gains from the search" {
   matrix = Matrix { xx: 1.703, xy: 0.198, yx: -3.3045, yy: 0.203 }
   expect Plan.of(matrix, pivot: Position { x: 7.5, y: 0.25 }).max_error() == 1.8376
 }
 
-test "a rotation keeps its steps" {
+test "30 degrees about a pivot is three shears with offsets and a turn, between two shifts" {
   plan = Plan.rotation(30.0, pivot: Position { x: 7.5, y: 7.0 })
   expect plan.max_error() == 1.0774
   expect plan.steps.map(describe) == [

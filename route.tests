@@ -48,13 +48,13 @@ test "two shears that round take the pivot right to the target" (pivot: [u8; 2],
   expect miss(factoring, fractions(pivot), fractions(target)) < 1e-15
 }
 
-test "so do shears whose slopes are steeper than 1" {
+test "two shears that are steeper than 1 take the pivot right to the target" {
   steep = Slope { ..three_tenths, whole: 1 }
   expect miss([:slide_rows(steep), :slide_columns(steep)], spot(0.5, 0.25), spot(0.5, 0.5)) < 1e-15
 }
 
 // The shear ends up sliding along (1, 2), and lines of cells that way are 1 / √5 apart.
-test "one shear that rounds takes it to the nearest line of cells" (
+test "one shear that rounds takes the pivot to the nearest line of cells" (
   pivot: [u8; 2],
   target: [u8; 2],
 ) {

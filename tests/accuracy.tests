@@ -9,7 +9,10 @@ import ./samples {
   with_narrow_band,
 }
 
-test "a rotation keeps the rules" (angle: Hundredths, seed: u16) {
+test "a rotation lands each cell within the stated distance, and is undone" (
+  angle: Hundredths,
+  seed: u16,
+) {
   degrees = F64(angle) / 100.0
   ideal = if angle % 9000 == 0 { Matrix.rotation(degrees) } else { textbook_rotation(degrees) }
   check_rules(Plan.rotation(degrees), ideal, sample_points(seed))
@@ -35,7 +38,7 @@ test "the stated distance is nearly reached, and no two cells land together" {
 
 type Stretch = Int where 1 <= it <= 1_000_000
 
-test "any map keeps the rules" (
+test "any map lands each cell within the stated distance, and is undone" (
   before: Hundredths,
   stretch: Stretch,
   after: Hundredths,
@@ -47,7 +50,7 @@ test "any map keeps the rules" (
   check_rules(Plan.of(ideal), ideal, sample_points(seed))
 }
 
-test "the steepest and the slightest maps keep the rules" {
+test "the steepest and the slightest maps are accurate and undone" {
   size = each(2147483647.0, 2147483646.5, 123456789.1, 1.0000000001, 1.0)
   slight = each(0.0, 1e-300, 1e-13, 3e-10)
   ideal = each(
@@ -61,7 +64,7 @@ test "the steepest and the slightest maps keep the rules" {
   check_rules(Plan.of(ideal), ideal, sample_points(1))
 }
 
-test "a map keeps the rules however steep it is, or near to an axis" (seed: u32) {
+test "a map is accurate and undone however steep it is, or near to an axis" (seed: u32) {
   var rng = random.new(seed)
   ideal = steep_map(edit rng, each(1.0, -1.0))
 
@@ -70,14 +73,14 @@ test "a map keeps the rules however steep it is, or near to an axis" (seed: u32)
   check_rules(plan, ideal, with_narrow_band(sample_points(seed), plan))
 }
 
-test "a map keeps the rules for any pivot and target" (seed: u32) {
+test "a map is accurate and undone for any pivot and target" (seed: u32) {
   var rng = random.new(seed)
   (ideal, pivot, target) = (some_map(edit rng), some_position(edit rng), some_position(edit rng))
   plan = Plan.of(ideal, pivot, target) catch :changes_area(_) { return }
   check_rules(plan, ideal, with_narrow_band(sample_points(seed), plan), pivot, target)
 }
 
-test "such a map keeps the rules for any pivot and target" (seed: u32) {
+test "a map of shears between whole matrices is accurate and undone for any pivot" (seed: u32) {
   var rng = random.new(seed)
   ideal = factored_map(edit rng, shears: 2 + rng.below(2))
   (pivot, target) = each((origin, origin), (some_position(edit rng), some_position(edit rng)))
@@ -85,7 +88,7 @@ test "such a map keeps the rules for any pivot and target" (seed: u32) {
   check_rules(plan, ideal, with_narrow_band(sample_points(seed), plan), pivot, target)
 }
 
-test "the steepest maps keep them from one end of the range to the other" {
+test "the steepest maps are accurate and undone from one end of the range to the other" {
   size = each(2147483647.0, 2147483646.5)
   ideal = each(
     Matrix { xx: size, xy: 0.0, yx: 0.0, yy: 1.0 / size },

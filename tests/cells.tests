@@ -30,7 +30,7 @@ test "sets, maps and grids move about a pivot as their places do" (seed: u32) {
   expect grid.moved_by(plan.inverse()).values(background: at(-1, -1)) == places
 }
 
-test "one cell that would overflow refuses them all, and is named" {
+test "one cell that would overflow refuses a whole set or map, and is named" {
   points = [Point { x: 1, y: 1 }, Point { x: i32.max_value(), y: 2_000_000_000 }]
   rotation = Plan.rotation(45.0)
   expect rotation.move_points(Set.of(points)) fails Overflow {
@@ -40,14 +40,14 @@ test "one cell that would overflow refuses them all, and is named" {
   expect rotation.move_cells(Map.of(points, point => (point, 0))) fails Overflow { .. }
 }
 
-test "values that can't be copied are moved" {
+test "a map of values that can't be copied is moved" {
   var cells = Map<Point, Ticket>()
   cells[Point { x: 2, y: 0 }] = Ticket { number: 7 }
   moved = Plan.rotation(90.0).move_cells(cells)
   expect moved.get(Point { x: 0, y: 2 })?.number == 7
 }
 
-test "their places can be tried first, so that a refusal doesn't drop them" {
+test "a map's places can be tried first, so that a refusal doesn't drop its values" {
   edge = Point { x: i32.min_value(), y: 0 }
   var cells = Map<Point, Ticket>()
   cells[edge] = Ticket { number: 7 }

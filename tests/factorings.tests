@@ -115,7 +115,7 @@ test "no whole shears would give a map that stretches up to 50 times a smaller b
   check_every_column(m, slack: noise.ldexp(32))
 }
 
-test "nor would they for a map of simple fractions" (slopes: [Fourths; 3]) {
+test "no whole shears would give a map of simple fractions a smaller bound" (slopes: [Fourths; 3]) {
   check_every_column(sheared(slopes), slack: 0.0)
 }
 
@@ -197,7 +197,7 @@ test "no factoring would give a map that stretches up to 10 times a smaller boun
   check_every_factoring(turned_squeeze(before, stretch, each(1.0, -1.0), after))
 }
 
-test "nor would one for a map that needs fewer than three shears to round" (seed: u32) {
+test "no factoring would give a map of one or two rounded shears a smaller bound" (seed: u32) {
   var rng = random.new(seed)
   for _ in 0..4 {
     check_every_factoring(factored_map(edit rng, shears: each(1, 2)))
@@ -251,4 +251,6 @@ test "a map that's nearly whole does at least as well as the whole one's steps" 
 }
 
 // The first one's own rounding adds to its drift, and the second drifts by a whole cell.
-test "so do two awkward ones" { check_nearly_whole(each(2251034119, 3723673624), 1.0) }
+test "two nearly whole maps that drift far do as well as the whole ones' steps" {
+  check_nearly_whole(each(2251034119, 3723673624), 1.0)
+}

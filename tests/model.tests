@@ -39,8 +39,8 @@ pub fn miss(
   in_cells(x).hypot(in_cells(y))
 }
 
-// The rules of every plan: each cell lands within the stated distance of its ideal position, and
-// the inverse restores it, within a stated distance of its own.
+// Checks that a plan is accurate and undone: each cell lands within the stated distance of its
+// ideal position, and the inverse restores it, within a stated distance of its own.
 pub fn check_rules(
   forth: Plan,
   ideal: Matrix,

@@ -18,7 +18,7 @@ test "a hair off a quarter turn, an oblong sprite isn't torn" {
   expect restored.frame == grid.frame and rows_of(restored) == ["abc", "def"]
 }
 
-test "nor is a square one that turns about the middle of an edge" {
+test "a hair off a quarter turn, a square sprite that's hinged on an edge isn't torn" {
   hinge = position(7.5, 15.0)
   (plan, exact) = (Plan.rotation(270.0000007, hinge), Plan.rotation(270.0, hinge))
   expect [at(0, 0), at(15, 0), at(0, 15), at(15, 15)].map(from => plan.move(from))
@@ -27,7 +27,7 @@ test "nor is a square one that turns about the middle of an edge" {
   for from in places_of(frame(0, 0, 16, 16)) { expect plan.move(from) == exact.move(from) }
 }
 
-test "near the pivot it's a quarter turn, and far away it follows the angle" {
+test "a hair off a quarter turn, near cells follow the turn and far ones the angle" {
   (degrees, target) = (360.00001, position(0.5, 0.5))
   plan = Plan.rotation(degrees, origin, target)
   expect [at(0, 0), at(2048, -2048), at(-2048, 2048)].map(from => plan.move(from))
@@ -84,7 +84,7 @@ test "within 0.0001 degrees of a quarter turn, cells near the pivot land as they
   }
 }
 
-test "a greater angle, or a map that's not a rotation, still gets the smallest distance" {
+test "more than a hair off a quarter turn, or for a slight shear, the smallest distance wins" {
   half = Position { x: 0.5, y: 0.5 }
   expect Plan.rotation(90.0001, target: half).max_error() == 0.7168
   expect Plan.rotation(90.000101, target: half).max_error() == 0.7119

@@ -16,7 +16,7 @@ test "a square grid is quarter-turned about its middle in place" {
   expect plan.max_error() == 0.0 and plan.inverse().max_error() == 0.0
 }
 
-test "an oblong one misses by half a cell each way, and comes back" {
+test "a quarter-turned oblong grid misses by half a cell each way, and comes back" {
   grid = Grid.of("abcdef".char_list(), width: 3)
   expect grid.frame.middle() == position(1.0, 0.5)
   plan = Plan.rotation(90.0, pivot: grid.frame.middle())

@@ -51,7 +51,7 @@ test "a rotation between two centers or two corners is symmetric" (
 }
 
 // These have slopes that are whole or halves, so some slides would be exactly half a cell.
-test "so is one whose slopes are simple" {
+test "a rotation with simple slopes is symmetric between two centers or two corners" {
   simple = each(30.0, 60.0, F64(0.6).asin().to_degrees(), 1e-4, 1e-6, 1e-8, 1e-10, 0.0)
   degrees = each(1.0, -1.0) * simple + each(0.0, 90.0, 180.0, 270.0)
   block = List.filled_by(256, i => at(i32(i % 16 - 12), i32(i / 16 - 5)))
