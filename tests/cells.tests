@@ -1,8 +1,8 @@
 // Moving sets of places, and maps from places to values.
 
 import random
-import ../rotations { Grid, Overflow, Plan, Point }
-import ./helpers { Ticket, at }
+import ../rotations { Grid, Overflow, Plan, Point, TooLarge }
+import ./helpers { Ticket, at, places_of }
 import ./samples { Hundredths, some_angle, some_position }
 
 test "labeled cells each get their own place, and come back" (
@@ -28,6 +28,14 @@ test "sets, maps and grids move about a pivot as their places do" (seed: u32) {
   expect cells.size == 30 and plan.move_points(Set.of(places)).keys() == cells.keys()
   for to, from in cells { expect plan.move(from) == to and grid.get(to) == from }
   expect grid.moved_by(plan.inverse()).values(background: at(-1, -1)) == places
+}
+
+test "a long thin grid needs a huge frame once it's turned, and a set of its places doesn't" {
+  row = Grid.of(List.filled(16_000, 'a'), width: 16_000)
+  plan = Plan.rotation(45.0)
+  expect row.moved_by(plan, max_area: 1_000_000) fails TooLarge { width: 11314, height: 11314 }
+  moved = plan.move_points(Set.of(places_of(row.frame)))
+  expect moved.size == 16_000 and moved.keys().last() == at(11313, 11313)
 }
 
 test "one cell that would overflow refuses a whole set or map, and is named" {

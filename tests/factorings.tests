@@ -3,7 +3,7 @@
 
 import random
 import ../rotations { Matrix, Plan }
-import ./helpers { ceiling }
+import ./helpers { at, ceiling }
 import ./model { check_rules, product }
 import ./samples {
   Fourths, factored_map, mirror, sample_points, shear_chain, sheared, turned_squeeze,
@@ -217,6 +217,15 @@ test "a map's best factoring may end with a whole matrix" {
 
   expect Plan.of(matrix).max_error() <= most
   check_rules(Plan.of(matrix), matrix, sample_points(1))
+}
+
+test "a reflection gets its best factoring, whatever the inverse plan then states" {
+  plan = Plan.of(Matrix { xx: -0.9, xy: -0.1, yx: 2.6, yy: 1.4 })
+  expect plan.max_error() == 1.1046 and plan.inverse().max_error() == 2.574
+  expect plan.move(at(-10, 0)) == at(9, -27) and plan.move(at(0, 10)) == at(-1, 15)
+  expect "{plan}"
+    == "mirror x, slide columns by -1.0000, turn 180 degrees, slide rows by -1.2500, "
+      + "slide columns by 2.0000, slide rows by -0.9000, slide columns by 1.0000"
 }
 
 // Its rounding pushes along (5, 7), for a bound of half that length.

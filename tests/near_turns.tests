@@ -40,6 +40,13 @@ test "a hair off a quarter turn, near cells follow the turn and far ones the ang
     <= 0.7172
 }
 
+test "a hair off a quarter turn with no pivot, only distant cells leave the turn's places" {
+  plan = Plan.rotation(90.00005)
+  expect plan.max_error() == 0.7083
+  expect plan.move(at(2048, -2048)) == at(2048, 2048)
+  expect plan.move(at(2_000_000_000, 0)) == at(-1745, 2_000_000_000)
+}
+
 // Up to 0.0001 degrees either way, with the limit and the slightest as likely as any.
 fn some_hair(edit rng: random.Rng) -> F64 {
   part = [1.0, rng.float(), rng.float().ldexp(-rng.below(40))][rng.below(3)]

@@ -19,6 +19,12 @@ test "a plan tells its pivot and target, and its words show any shifting" {
   expect "{Plan.rotation(0.0, pivot: middle)}" == "stay in place"
 }
 
+test "a pivot of negative zeros gets the same steps as no pivot" {
+  plan = Plan.rotation(30.0, pivot: position(-0.0, -0.0))
+  expect "{plan}" == "{Plan.rotation(30.0)}" and plan.max_error() == 1.0774
+  expect plan.move(at(100, 0)) == at(87, 50)
+}
+
 test "a sprite comes out the same a thousand cells away" {
   first = Plan.rotation(30.0, pivot: position(3.25, 12.5), target: position(100.75, -40.125))
   second = Plan.rotation(30.0, pivot: position(-996.75, 1012.5), target: position(107.75, -49.125))
@@ -32,6 +38,14 @@ test "a sprite comes out the same a thousand cells away" {
       expect back.move(to) == at(i32(x), i32(y))
     }
   }
+}
+
+// Floats hold eighths exactly, but 100.1 isn't exactly 100 more than 0.1.
+test "a cell may land one place off when a sprite moves between pivots in decimals" {
+  expect Plan.rotation(90.0, position(0.1, 0.6)).move(at(0, 0)) == at(1, 0)
+  expect Plan.rotation(90.0, position(100.1, 100.6)).move(at(100, 100)) == at(101, 101)
+  expect Plan.rotation(90.0, position(0.125, 0.625)).move(at(0, 0)) == at(1, 1)
+  expect Plan.rotation(90.0, position(100.125, 100.625)).move(at(100, 100)) == at(101, 101)
 }
 
 // A place plus a whole amount, or none if that isn't a Point.

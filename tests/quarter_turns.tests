@@ -3,7 +3,7 @@
 import big { Integer }
 import random
 import ../rotations { Frame, Grid, Matrix, Plan }
-import ./helpers { at, origin, position, rows_of }
+import ./helpers { at, frame, grid_of, origin, position, rows_of }
 import ./model { check_rules, exact_gaps, in_cells }
 import ./samples { SlopeBits, sample_points, some_position, whole_map, with_narrow_band }
 
@@ -27,6 +27,20 @@ test "a quarter-turned oblong grid misses by half a cell each way, and comes bac
   expect restored.frame == grid.frame and rows_of(restored) == ["abc", "def"]
 }
 
+test "a grid that's mirrored about its middle takes the nearest places, and comes back" {
+  (matrix, area, rows, stated): (Matrix, Frame, List<Text>, F64) = each(
+    (Matrix { xx: -1.0, xy: 0.0, yx: 0.0, yy: 1.0 }, frame(0, 0, 3, 2), ["cba", "fed"], 0.0),
+    (Matrix { xx: 0.0, xy: 1.0, yx: 1.0, yy: 0.0 }, frame(1, 0, 2, 3), ["ad", "be", "cf"], 0.7072),
+  )
+
+  grid = grid_of(["abc", "def"])
+  plan = Plan.of(matrix, pivot: grid.frame.middle())
+  moved = grid.moved_by(plan)
+  expect moved.frame == area and rows_of(moved) == rows and plan.max_error() == stated
+  restored = moved.moved_by(plan.inverse())
+  expect restored.frame == grid.frame and rows_of(restored) == ["abc", "def"]
+}
+
 test "a half goes to the greater coordinate on both sides of zero" {
   plan = Plan.rotation(0.0, target: position(2.5, -0.25))
   (from, to) = each((-4, -1), (-3, 0), (-2, 1), (0, 3))
@@ -43,6 +57,12 @@ test "the inverse restores a cell, though that takes a half to the lesser coordi
   plan = Plan.rotation(0.0, target: position(0.5, 0.0))
   expect plan.move(at(0, 0)) == at(1, 0) and plan.inverse().move(at(1, 0)) == at(0, 0)
   expect plan.inverse().max_error() == 0.5001
+}
+
+test "the inverse of a skewed whole matrix may state far more, and still restores a cell" {
+  plan = Plan.of(Matrix { xx: 1.0, xy: 100.0, yx: 0.0, yy: 1.0 }, origin, position(0.0, 0.5))
+  expect plan.max_error() == 0.5001 and plan.move(at(0, 0)) == at(0, 1)
+  expect plan.inverse().max_error() == 50.0026 and plan.inverse().move(at(0, 1)) == at(0, 0)
 }
 
 test "a matrix of whole numbers is exact, up to the largest" (bits: SlopeBits, seed: u32) {

@@ -2,7 +2,7 @@
 
 import random
 import ../rotations { Grid, Plan, Point }
-import ./helpers { at, landing, moved_by, position }
+import ./helpers { at, landing, moved_by, places_of, position }
 import ./samples { Hundredths, sample_points, some_angle }
 
 test "a shape that's symmetric about the origin stays so" (angle: Hundredths, x: i8, y: i8) {
@@ -22,6 +22,21 @@ test "a 16 by 16 grid stays symmetric about its middle at every angle" {
       expect plan.move(at(i32(15 - x), i32(15 - y))) == at(15 - to.x, 15 - to.y)
     }
   }
+}
+
+test "a 16 by 15 grid comes out lopsided at 30 degrees, but loses no cell" {
+  grid = Grid.of(List.filled_by(240, i => i), width: 16)
+  expect grid.frame.middle() == position(7.5, 7.0)
+  plan = Plan.rotation(30.0, pivot: grid.frame.middle())
+  expect grid.moved_by(plan).values(background: -1).count(value => value >= 0) == 240
+
+  // Each place in the first half has its opposite in the second.
+  lopsided = places_of(grid.frame)[..120].count(from => {
+    to = plan.move(from)
+    plan.move(at(15 - from.x, 14 - from.y)) != at(15 - to.x, 14 - to.y)
+  })
+
+  expect lopsided == 15
 }
 
 // The place that's opposite about this cell's center, or about its corner if extra is 1.
