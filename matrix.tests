@@ -173,8 +173,3 @@ test "a matrix that preserves area is left alone, however far apart its entries 
 
 expect of(1.0, 2.0, 1.0, 1.0).inverse() == of(-1.0, 2.0, 1.0, -1.0)
 expect of(2.0, 7.0, 3.0, 11.0).inverse() == of(11.0, -7.0, -3.0, 2.0)
-
-test "the ideal keeps every bit of a slight entry, and stays short without one" {
-  expect of(1.0, 5e-324, 0.0, 1.0).ideal().x.per_y == Integer.from_int(1)
-  expect Matrix.rotation(each(0.0, 30.0, 90.0)).ideal().unit.to_int() is not none
-}

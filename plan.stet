@@ -6,7 +6,8 @@ import ./bound { Ideal, is_bound, squared_error }
 import ./distance { covers, stated_distance }
 import ./exact { exact_value, is_nearest, one }
 import ./factor { factorings, has_lone_turn }
-import ./matrix { BadMap, Matrix, bound_carries_over, is_turn_by, lands_on_a_column }
+import ./ideal { bound_carries_over, ideal_about, ideal_of, is_exactly }
+import ./matrix { BadMap, Matrix, is_turn_by, lands_on_a_column }
 import ./position { Parts, Position, Spot, keeps_fractions, origin, origin_has_no_parts }
 import ./route { Route, aimed, steady_routes }
 import ./search { searched }
@@ -183,13 +184,13 @@ fn best_route(matrix: Matrix, pivot: Spot, target: Spot) -> Route {
   proved require matrix.is_finite()
 
   claim if matrix.near_turn() is some(near) {
-    is_least(result, steady_routes(near, pivot, target), matrix.ideal_about(pivot, target))
+    is_least(result, steady_routes(near, pivot, target), ideal_about(matrix, pivot, target))
   } else if pivot.is_zero() and target.is_zero() {
     result.steps == about_origin(matrix).steps and result.shift == Stop { x: 0, y: 0 }
   } else if matrix.is_whole() {
     aimed(about_origin(matrix).steps, pivot, target) == result
   } else {
-    is_least(result, routes(matrix, pivot, target), matrix.ideal_about(pivot, target))
+    is_least(result, routes(matrix, pivot, target), ideal_about(matrix, pivot, target))
   }
 
   claim every quarters in 0..4 {
@@ -201,7 +202,7 @@ fn best_route(matrix: Matrix, pivot: Spot, target: Spot) -> Route {
   // Other routes might state a little less, but could tear a picture whose ideal positions are
   // near halves.
   if matrix.near_turn() is some(near) {
-    return least(steady_routes(near, pivot, target), matrix.ideal_about(pivot, target))
+    return least(steady_routes(near, pivot, target), ideal_about(matrix, pivot, target))
   }
 
   if pivot.is_zero() and target.is_zero() {
@@ -213,7 +214,7 @@ fn best_route(matrix: Matrix, pivot: Spot, target: Spot) -> Route {
     return aimed(about_origin(matrix).steps, pivot, target) else panic("the entries fit in 32 bits")
   }
 
-  least(routes(matrix, pivot, target), matrix.ideal_about(pivot, target))
+  least(routes(matrix, pivot, target), ideal_about(matrix, pivot, target))
 }
 
 fn routes(matrix: Matrix, pivot: Spot, target: Spot) -> List<Route> {
@@ -268,15 +269,15 @@ fn measured(
 }
 
 fn ideal_for(matrix: Matrix, pivot: Position, target: Position) -> Ideal {
-  claim matrix.is_exactly(result, pivot.spot(), target.spot())
+  claim is_exactly(result, matrix, pivot.spot(), target.spot())
   claim every quarters in 0..4 {
     if matrix.is_turn(quarters) and pivot.is_origin() and target.is_origin() {
       result.is_turn(quarters)
     }
   }
 
-  if pivot.is_origin() and target.is_origin() { return matrix.ideal() }
-  matrix.ideal_about(pivot.spot(), target.spot())
+  if pivot.is_origin() and target.is_origin() { return ideal_of(matrix) }
+  ideal_about(matrix, pivot.spot(), target.spot())
 }
 
 // The plan that puts every cell back exactly, with the pivot and target swapped. Planning the

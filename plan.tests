@@ -101,7 +101,7 @@ test "keeping a picture whole near a quarter turn adds at most 0.01 to the dista
   target = Position { x: near.x + F64(end.x), y: near.y + F64(end.y) }
 
   best =
-    least(routes(matrix, pivot.spot(), near.spot()), matrix.ideal_about(pivot.spot(), near.spot()))
+    least(routes(matrix, pivot.spot(), near.spot()), ideal_about(matrix, pivot.spot(), near.spot()))
   smallest = measured(matrix, best.between(at(0, 0), end), pivot, target).max_error()
   expect Plan.of(matrix, pivot, target).max_error() <= smallest + 0.01
 }
@@ -129,7 +129,7 @@ test "two whole shears that slide the same way are one step" {
 fn without_search(matrix: Matrix, target: Position = origin) -> Plan {
   (start, end) = (origin.split(), target.split())
   usual = factorings(matrix).filter_map(steps => aimed(steps, start.fractions, end.fractions))
-  best = least(usual, matrix.ideal_about(start.fractions, end.fractions))
+  best = least(usual, ideal_about(matrix, start.fractions, end.fractions))
   measured(matrix, best.between(start.cell, end.cell), origin, target)
 }
 

@@ -64,7 +64,7 @@ proof fn stated_bound_holds(
   squared: Int,
   distance: F64,
 ) {
-  require matrix.is_exactly(ideal, pivot.spot(), target.spot())
+  require is_exactly(ideal, matrix, pivot.spot(), target.spot())
   require is_bound(squared, steps, ideal), covers(distance, squared)
 
   claim stays_within(distance, steps, matrix, pivot, target)
