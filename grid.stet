@@ -138,32 +138,9 @@ pub fn Grid.into_slots(take self) -> List<T?> {
 // fails if the new frame would have more than max_area places. Plan.move_cells has no such limit.
 pub fn Grid.moved_by(take self, plan: Plan, max_area: Size = default_max_area) -> Grid<T>
     fails Overflow | TooLarge {
-  claim (fails Overflow) == any from: Point {
-    (old self).get(from) is not none and plan.destination(from) is none
-  }
-
-  claim if fails Overflow { from } {
-    (old self).get(from) is not none and plan.destination(from) is none
-  }
-
-  // Every cell arrives where the plan sends it, and nothing else does.
-  claim if succeeds {
-    every from: Point {
-      if (old self).get(from) is not none {
-        plan.destination(from) is some(to) and identical(result.get(to), (old self).get(from))
-      }
-    }
-  }
-
-  claim if succeeds {
-    every to: Point {
-      if result.get(to) is not none {
-        any from: Point {
-          (old self).get(from) is not none and plan.destination(from) == to
-        }
-      }
-    }
-  }
+  claim (fails Overflow) == (old self).overflows(plan)
+  claim if fails Overflow { from } { (old self).overflows_at(from, plan) }
+  claim if succeeds { (old self).moves_to(result, plan) }
 
   // The frame is the smallest, and is refused just when even that has too many places.
   claim if succeeds {
@@ -201,40 +178,17 @@ pub fn Grid.moved_onto(
   canvas: Frame,
   max_area: Size = default_max_area,
 ) -> Grid<T> fails Overflow | TooLarge | OffCanvas {
+  claim (fails Overflow) == (canvas.area() <= max_area and (old self).overflows(plan))
+  claim if fails Overflow { from } { (old self).overflows_at(from, plan) }
+  claim if succeeds { (old self).moves_to(result, plan) }
+
+  // The frame is the canvas, and is refused just when it has too many places or misses a cell.
+  claim if succeeds { result.frame == canvas }
   claim succeeds == (canvas.area() <= max_area and (old self).fits(canvas, plan))
   claim (fails TooLarge) == (canvas.area() > max_area)
   claim if fails TooLarge { width, height } { (width, height) == (canvas.width, canvas.height) }
-  claim (fails Overflow)
-    == (canvas.area() <= max_area and any from: Point {
-      (old self).get(from) is not none and plan.destination(from) is none
-    })
-
-  claim if fails Overflow { from } {
-    (old self).get(from) is not none and plan.destination(from) is none
-  }
-
   claim if fails OffCanvas { from, to } {
     (old self).get(from) is not none and plan.destination(from) == to and not canvas.has(to)
-  }
-
-  // Every cell arrives where the plan sends it, and the rest of the canvas is holes.
-  claim if succeeds { result.frame == canvas }
-  claim if succeeds {
-    every from: Point {
-      if (old self).get(from) is not none {
-        plan.destination(from) is some(to) and identical(result.get(to), (old self).get(from))
-      }
-    }
-  }
-
-  claim if succeeds {
-    every to: Point {
-      if result.get(to) is not none {
-        any from: Point {
-          (old self).get(from) is not none and plan.destination(from) == to
-        }
-      }
-    }
   }
 
   spec before = self
@@ -255,8 +209,8 @@ pub fn Grid.moved_onto(
 // Where the cell in each slot goes.
 fn Grid.targets(self, plan: Plan) -> List<Point?> fails Overflow {
   claim if succeeds { are_targets(self, plan, result) }
-  claim fails == any from: Point { @get(from) is not none and plan.destination(from) is none }
-  claim if fails Overflow { from } { @get(from) is not none and plan.destination(from) is none }
+  claim fails == @overflows(plan)
+  claim if fails Overflow { from } { @overflows_at(from, plan) }
 
   var targets = List<Point?>(), column = 0, row = 0
   targets.reserve(@slots.size)
@@ -349,6 +303,32 @@ pub spec fn Frame.position(self, place: Point) -> Int {
 }
 
 pub spec fn Frame.area(self) -> Int { @width * @height }
+
+// Whether every cell arrives in `moved` where the plan sends it, and nothing else does.
+spec fn Grid.moves_to(self, moved: Grid<T>, plan: Plan) -> Bool {
+  all_arrive = every from: Point {
+    if @get(from) is not none {
+      plan.destination(from) is some(to) and identical(moved.get(to), @get(from))
+    }
+  }
+
+  none_is_made_up = every to: Point {
+    if moved.get(to) is not none {
+      any from: Point { @get(from) is not none and plan.destination(from) == to }
+    }
+  }
+
+  all_arrive and none_is_made_up
+}
+
+spec fn Grid.overflows(self, plan: Plan) -> Bool {
+  any from: Point { @overflows_at(from, plan) }
+}
+
+// Whether there's a cell at this place, and the plan refuses it.
+spec fn Grid.overflows_at(self, from: Point, plan: Plan) -> Bool {
+  @get(from) is not none and plan.destination(from) is none
+}
 
 // Whether this is the smallest frame that holds the grid's cells after the plan has moved them.
 pub spec fn Grid.needs(self, frame: Frame, plan: Plan) -> Bool {
