@@ -1,6 +1,6 @@
 // Chooses the steps for a map, and says how well they follow it.
 
-part proofs/plan
+part moves, words, proofs/plan
 
 import ./bound { Ideal, is_bound, squared_error }
 import ./distance { covers, stated_distance }
@@ -27,13 +27,6 @@ pub type Plan {
 }
   claim @matrix.is_finite() and @distance.is_finite() and @distance >= 0.0
   claim stays_within(@distance, @steps, @matrix, @pivot, @target)
-
-// The cell at `from` would get a coordinate that doesn't fit in an i32.
-pub data Overflow { from: Point }
-
-Overflow is Shown {
-  fn text(self) -> Text { "the cell at ({@from.x}, {@from.y}) would move out of range" }
-}
 
 // Plans a rotation about the pivot, which lands on the target, or else stays where it is. A
 // positive angle turns the x axis toward the y axis, which is clockwise if y grows downward.
@@ -299,111 +292,6 @@ pub fn Plan.max_error(self) -> F64 {
   claim result == @distance and result.is_finite() and result >= 0.0
 
   @distance
-}
-
-// Returns where one cell goes.
-pub fn Plan.move(self, from: Point) -> Point fails Overflow {
-  claim if @destination(from) is some(to) { succeeds and result == to } else { fails }
-  claim if fails Overflow { from: named } { named == from }
-  claim if succeeds {
-    @matrix.is_within_about(@pivot, @target, @max_error(), from, result)
-  }
-
-  move(@steps, from) else fail Overflow { from }
-}
-
-// Moves cells that hold values of any type, and keeps their order. If one is refused, all are.
-pub fn Plan.move_cells<T: Owned>(self, take cells: Map<Point, T>) -> Map<Point, T> fails Overflow {
-  claim fails == any from, _ in old cells { @destination(from) is none }
-  claim if fails Overflow { from } { (old cells).has(from) and @destination(from) is none }
-  claim if succeeds { result.size == old cells.size }
-  claim if succeeds {
-    every i in 0..result.size {
-      @destination((old cells).key_at(i)) == result.key_at(i)
-        and identical(result.value_at(i), (old cells).value_at(i))
-    }
-  }
-
-  claim if succeeds {
-    every from, value in old cells {
-      @destination(from) is some(to) and identical(result.get(to), some(value))
-    }
-  }
-
-  var moved = Map<Point, T>()
-  moved.reserve(cells.size)
-  entries = cells.into_list()
-  spec all = entries
-  for done, (from, value) in take entries {
-    invariant moved.size == done
-    invariant every i in 0..done {
-      @destination(all[i].0) == moved.key_at(i) and identical(moved.value_at(i), all[i].1)
-    }
-
-    to = @move(from)
-    prove every i in 0..done { moved.key_at(i) != to } by {
-      if moved.key_at(i) == to { keeps_apart(self, all[i].0, from) }
-    }
-
-    moved[to] = value
-  }
-
-  moved
-}
-
-// Moves a set of places, and keeps their order. If one is refused, all are.
-pub fn Plan.move_points(self, points: Set<Point>) -> Set<Point> fails Overflow {
-  claim fails == any from in points { @destination(from) is none }
-  claim if fails Overflow { from } { points.has(from) and @destination(from) is none }
-  claim if succeeds { result.size == points.size }
-  claim if succeeds {
-    every i in 0..result.size { @destination(points.keys()[i]) == result.keys()[i] }
-  }
-
-  claim if succeeds {
-    every from in points { @destination(from) is some(to) and result.has(to) }
-  }
-
-  var moved = Set<Point>()
-  moved.reserve(points.size)
-  for from in points {
-    invariant moved.size + _rest.size() == points.size
-    invariant every to in moved {
-      any p in points { not _rest.has(p) and @destination(p) == to }
-    }
-
-    to = @move(from)
-    prove every p in points { p == from or @destination(p) != to } by {
-      if @destination(p) == to { keeps_apart(self, p, from) }
-    }
-
-    moved.add(to)
-  }
-
-  moved
-}
-
-// Lists the steps, in the order that a cell takes them.
-pub Plan is Shown {
-  fn text(self) -> Text {
-    if @steps.is_empty() { "stay in place" } else { @steps.map(describe).join(", ") }
-  }
-}
-
-fn describe(step: Step) -> Text {
-  match step {
-    :turn(quarters) => "turn {quarters * 90} degrees"
-    :mirror => "mirror x"
-    :slide_rows(slope) => "slide rows by {describe_slope(slope)}"
-    :slide_columns(slope) => "slide columns by {describe_slope(slope)}"
-    :shift(by) => "shift by ({by.x}, {by.y})"
-  }
-}
-
-fn describe_slope(slope: Slope) -> Text {
-  steepness = slope.float().to_fixed(4)
-  if slope.offset == 0 { return steepness }
-  "{steepness} with offset {(F64(slope.offset) / F64(scale)).to_fixed(4)}"
 }
 
 // Where a cell goes, or none if it's refused.
