@@ -123,8 +123,8 @@ fn spread(x: F64, y: F64) -> F64 {
     if yx.abs() < break_even { continue }  // Three shears can't make that.
     last = (xx - 1.0) / yx
     var longest = 0.0
-    for side in [rounds(yx), -rounds(yx)] {
-      longest = max(longest, ((xx + side * last).abs() + rounds(last)).hypot(yx + side))
+    for side in [max_half_cells(yx), -max_half_cells(yx)] {
+      longest = max(longest, ((xx + side * last).abs() + max_half_cells(last)).hypot(yx + side))
     }
 
     least = min(least, longest / 2.0)
@@ -133,8 +133,8 @@ fn spread(x: F64, y: F64) -> F64 {
   least
 }
 
-// 1 if a shear by this slope has to round, and otherwise 0.
-fn rounds(slope: F64) -> F64 {
+// The most that a shear by this slope can round: one half cell, or none if the slope is whole.
+fn max_half_cells(slope: F64) -> F64 {
   if (slope - slope.round()).abs() < break_even { 0.0 } else { 1.0 }
 }
 

@@ -46,11 +46,12 @@ OffCanvas is Shown {
 }
 
 const default_max_area = 1 << 30
-const origin = Point { x: 0, y: 0 }
+const default_corner = Point { x: 0, y: 0 }
 const empty_frame = Frame { left: 0, top: 0, width: 0, height: 0 }
 
 // Makes a grid from its values, row by row. The first value is at `corner`.
-pub fn Grid.of(take values: List<T>, width: Size, corner: Point = origin) -> Grid<T> fails BadGrid {
+pub fn Grid.of(take values: List<T>, width: Size, corner: Point = default_corner) -> Grid<T>
+    fails BadGrid {
   claim (fails :ragged) == not makes_rows(old values.size, width)
   claim succeeds == makes_frame(old values.size, width, corner)
   claim if succeeds { result.frame.is_made_of(old values.size, width, corner) }
@@ -70,7 +71,7 @@ pub fn Grid.of(take values: List<T>, width: Size, corner: Point = origin) -> Gri
 }
 
 // Like `of`, but a none is a place that has no cell.
-pub fn Grid.with_holes(take slots: List<T?>, width: Size, corner: Point = origin) -> Grid<T>
+pub fn Grid.with_holes(take slots: List<T?>, width: Size, corner: Point = default_corner) -> Grid<T>
     fails BadGrid {
   claim (fails :ragged) == not makes_rows(old slots.size, width)
   claim succeeds == makes_frame(old slots.size, width, corner)

@@ -55,8 +55,13 @@ pub fn Plan.rotation(degrees: F64, pivot: Position = origin, target: Position? =
   Plan.of(Matrix.rotation(degrees), pivot, target)
 }
 
-// Plans a linear map whose determinant is 1 or -1, by the factoring with the smallest max_error. A
-// cell's ideal position is target + matrix * (cell - pivot), and the target defaults to the pivot.
+// Plans a linear map whose determinant is 1 or -1. A cell's ideal position is
+// target + matrix * (cell - pivot), and the target defaults to the pivot.
+//
+// Of the factorings that are tried, it takes the one with the smallest max_error, leaving out the
+// whole parts of the pivot and target. But keeping a sprite whole comes first. A matrix of whole
+// numbers keeps its exact steps, and a rotation within 0.0001 degrees of a quarter turn acts as
+// that turn near the pivot, even if another factoring would state less.
 pub fn Plan.of(matrix: Matrix, pivot: Position = origin, target: Position? = none) -> Plan
     fails BadMap {
   claim fails == (problem(matrix, pivot, target else pivot) is not none)
@@ -150,7 +155,7 @@ fn candidates(matrix: Matrix, has_fractions: Bool = false) -> List<List<Step>> {
   steps = searched(matrix) else return usual
 
   // It takes two shears that round to absorb fractions, and missing those could outweigh the gain.
-  if has_fractions and steps.count(step => step.max_rounding() > 0) < 2 { return usual }
+  if has_fractions and steps.count(step => step.rounds()) < 2 { return usual }
 
   // Factorings are ranked near (0, 0), where a narrow win could be a loss for a distant target.
   // The last ones are the straightest, and so the likeliest to be as good.

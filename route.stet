@@ -1,4 +1,6 @@
-// Fits a factoring to a pivot and a target. Nothing has to trust this, as with factor.stet.
+// Fits a factoring to a pivot and a target. Any route can be undone, and bound.stet measures what
+// it really does. But other rules do rest on this file: the shift takes a whole matrix's cells to
+// the nearest places, and the offsets keep a rotation symmetric, which only tests check.
 //
 // A shear that rounds can slide by any offset at no cost in accuracy. So each one shears about the
 // pivot, and also nudges it toward the target. Two such shears can take it all the way there. With
@@ -42,9 +44,9 @@ pub fn aimed(factoring: [Step], pivot: Spot, target: Spot) -> Route? {
     }
 
     fitted: Step = match step {
-      :slide_rows(slope) if rounds(step) =>
+      :slide_rows(slope) if step.rounds() =>
         :slide_rows(try about(slope, center.y, nudge(factoring[done..], center, target)))
-      :slide_columns(slope) if rounds(step) =>
+      :slide_columns(slope) if step.rounds() =>
         :slide_columns(try about(slope, center.x, nudge(factoring[done..], center, target)))
       else => step
     }
@@ -115,7 +117,7 @@ fn nudge(steps: [Step], center: Spot, target: Spot) -> Integer {
   along = carried(axis(steps[0]), steps)
 
   // If a later shear rounds too, leave just the part of the gap that it can close.
-  if steps[1..].find_where(rounds) is some(skipped) {
+  if steps[1..].find_where(step => step.rounds()) is some(skipped) {
     later = carried(axis(steps[1 + skipped]), steps[1 + skipped..])
     if cross(gap, later).div_rounded(cross(along, later), :floor) is some(share) { return share }
   }
@@ -156,7 +158,7 @@ fn steady(steepness: F64, line: Integer, nudge: Integer) -> Slope {
 fn carried(center: Spot, steps: [Step]) -> Spot {
   var spot = center
   for step in steps {
-    if not rounds(step) { spot = after(spot, step) }
+    if not step.rounds() { spot = after(spot, step) }
   }
 
   spot
@@ -195,8 +197,6 @@ fn nearest(length: Integer) -> Integer {
 fn less_cells(length: Integer, cells: Int) -> Integer {
   length.sub(Integer.from_int(cells).shl(places))
 }
-
-fn rounds(step: Step) -> Bool { step.max_rounding() > 0 }
 
 // The direction in which a shear slides, as a vector of length 1 in any unit.
 fn axis(shear: Step) -> Spot {

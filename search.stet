@@ -139,6 +139,8 @@ fn onto_x_axis(cell: Point) -> List<Step> {
     }
   }
 
+  // The cell is now next to (0, 0). From (0, -1), (-1, 0) or (0, 1), it takes one, two or three
+  // quarters to reach (1, 0).
   if x != 1 { steps.push(:turn(2 + y)) }
   steps
 }

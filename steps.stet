@@ -86,6 +86,8 @@ pub fn Step.max_rounding(self) -> Int {
   }
 }
 
+pub fn Step.rounds(self) -> Bool { @max_rounding() > 0 }
+
 // Takes a cell through all the steps. Returns none if its coordinates would overflow.
 pub fn move(steps: [Step], from: Point) -> Point? {
   claim result == destination(steps, from)
