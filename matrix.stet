@@ -138,31 +138,11 @@ internal fn Matrix.inverse(self) -> Matrix {
 }
 
 // How far a rotation's entries may be off, since a caller's matrix may be a product of many others.
-const rotation_noise = 1e-13
+pub const rotation_noise = 1e-13
 
 // Whether a matrix that preserves area is a rotation.
 internal fn Matrix.is_rotation(self) -> Bool {
   (@xx - @yy).abs() <= rotation_noise and (@xy + @yx).abs() <= rotation_noise
-}
-
-// A rotation as a slight one, whose matrix has these entries off its diagonal, and then a turn.
-pub data NearTurn { xy: F64, yx: F64, quarters: Int } where 0 <= quarters < 4
-
-// Returns none unless it's a rotation that misses a quarter turn, by at most 0.0001 degrees.
-internal fn Matrix.near_turn(self) -> NearTurn? {
-  claim if @is_whole() { result is none }
-
-  if @is_whole() or not @is_rotation() { return none }
-  var rest = self
-  for quarters in 0..4 {
-    if rest.xx > 0.0 and rest.yx.abs() <= radians(0.0001) + rotation_noise {
-      return NearTurn { xy: rest.xy, yx: rest.yx, quarters }
-    }
-
-    rest = rest.before_quarter()
-  }
-
-  none
 }
 
 // What's left for other steps to do if a quarter turn follows them.

@@ -8,8 +8,9 @@ import ./exact { exact_value, is_nearest, one }
 import ./factor { factorings, has_lone_turn }
 import ./ideal { bound_carries_over, ideal_about, ideal_of, is_exactly }
 import ./matrix { BadMap, Matrix, is_turn_by, lands_on_a_column }
+import ./near_turn { NearTurn, acts_as_turn, is_in_reach, reach }
 import ./position { Parts, Position, Spot, keeps_fractions, origin, origin_has_no_parts }
-import ./route { Route, aimed, steady_routes }
+import ./route { Route, aimed }
 import ./search { searched }
 import ./steps {
   Point, Slope, Step, Stop, are_inverses, destination, has_no_shift, inverse, inverse_restores,
@@ -48,7 +49,7 @@ pub fn Plan.rotation(degrees: F64, pivot: Position = origin, target: Position? =
     if is_turn_by(degrees, quarters) and succeeds { result.turns_to_nearest(quarters) }
   }
 
-  claim if succeeds and Matrix.rotation(degrees).near_turn() is some(near) {
+  claim if succeeds and NearTurn.of(Matrix.rotation(degrees)) is some(near) {
     result.turns_to_nearest_near_pivot(near.quarters)
   }
 
@@ -77,13 +78,13 @@ pub fn Plan.of(matrix: Matrix, pivot: Position = origin, target: Position? = non
     if matrix.is_turn(quarters) and succeeds { result.turns_to_nearest(quarters) }
   }
 
-  claim if succeeds and matrix.near_turn() is some(near) {
+  claim if succeeds and NearTurn.of(matrix) is some(near) {
     result.turns_to_nearest_near_pivot(near.quarters)
   }
 
   landing = target else pivot
   if problem(matrix, pivot, landing) is some(reason) { fail reason }
-  if pivot.is_origin() and landing.is_origin() and matrix.near_turn() is none {
+  if pivot.is_origin() and landing.is_origin() and NearTurn.of(matrix) is none {
     plan = about_origin(matrix)
     proof origin_has_no_parts()
     spec route = Route { steps: plan.steps, shift: Stop { x: 0, y: 0 } }
@@ -100,7 +101,6 @@ pub fn Plan.of(matrix: Matrix, pivot: Position = origin, target: Position? = non
   spec trip = Trip { start, route, end }
   prove plan.follows(trip)
   proof turns_land_nearest(plan, trip)
-  proof near_turns_land_nearest(plan, trip)
   plan
 }
 
@@ -181,8 +181,8 @@ fn worst_for_any_target(matrix: Matrix, steps: [Step]) -> F64 {
 fn best_route(matrix: Matrix, pivot: Spot, target: Spot) -> Route {
   proved require matrix.is_finite()
 
-  claim if matrix.near_turn() is some(near) {
-    is_least(result, steady_routes(near, pivot, target), ideal_about(matrix, pivot, target))
+  claim if NearTurn.of(matrix) is some(near) {
+    is_least(result, near.routes(pivot, target), ideal_about(matrix, pivot, target))
   } else if pivot.is_zero() and target.is_zero() {
     result.steps == about_origin(matrix).steps and result.shift == Stop { x: 0, y: 0 }
   } else if matrix.is_whole() {
@@ -195,12 +195,12 @@ fn best_route(matrix: Matrix, pivot: Spot, target: Spot) -> Route {
     if matrix.is_turn(quarters) { result.is_turn(quarters, pivot, target) }
   }
 
-  claim if matrix.near_turn() is some(near) { result.is_steady(near.quarters, pivot, target) }
+  claim if NearTurn.of(matrix) is some(near) { acts_as_turn(result, near.quarters, pivot, target) }
 
   // Other routes might state a little less, but could tear a picture whose ideal positions are
   // near halves.
-  if matrix.near_turn() is some(near) {
-    return least(steady_routes(near, pivot, target), ideal_about(matrix, pivot, target))
+  if NearTurn.of(matrix) is some(near) {
+    return least(near.routes(pivot, target), ideal_about(matrix, pivot, target))
   }
 
   if pivot.is_zero() and target.is_zero() {
@@ -330,16 +330,11 @@ pub spec fn Plan.turns_to_nearest(self, quarters: Int) -> Bool {
 pub spec fn Plan.turns_to_nearest_near_pivot(self, quarters: Int) -> Bool {
   every from: Point {
     every to: Stop {
-      if is_near_pivot(from, @pivot) and is_nearest_to_turned(to, from, quarters, @pivot, @target) {
+      if is_in_reach(from, @pivot) and is_nearest_to_turned(to, from, quarters, @pivot, @target) {
         @destination(from) == to.point()
       }
     }
   }
-}
-
-pub spec fn is_near_pivot(from: Point, pivot: Position) -> Bool {
-  (from.x * one() - exact_value(pivot.x)).abs() <= 2048 * one()
-    and (from.y * one() - exact_value(pivot.y)).abs() <= 2048 * one()
 }
 
 pub spec fn is_nearest_to_turned(
@@ -380,7 +375,7 @@ spec fn Plan.follows(self, trip: Trip) -> Bool {
 
 // A plan about (0, 0) seldom calls best_route, so this spells out what that would return.
 spec fn route_for(matrix: Matrix, pivot: Spot, target: Spot) -> Route {
-  if pivot.is_zero() and target.is_zero() and matrix.near_turn() is none {
+  if pivot.is_zero() and target.is_zero() and NearTurn.of(matrix) is none {
     Route { steps: about_origin(matrix).steps, shift: Stop { x: 0, y: 0 } }
   } else {
     best_route(matrix, pivot, target)

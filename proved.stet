@@ -4,9 +4,8 @@
 
 import ./grid { Frame, Grid, every_position_has_a_place, inner_frames_are_smaller }
 import ./matrix { Matrix, is_turn_by }
-import ./plan {
-  Plan, is_near_pivot, is_nearest_to_turned, keeps_apart, moves_alike, moves_all_back, moves_back,
-}
+import ./near_turn { NearTurn, is_in_reach, reach }
+import ./plan { Plan, is_nearest_to_turned, keeps_apart, moves_alike, moves_all_back, moves_back }
 import ./position { Position }
 import ./steps { Point, Stop, point_at }
 
@@ -69,6 +68,9 @@ pub fn quarter_turns_never_tear(
   landing(Plan.rotation(degrees, pivot, target), from) == nearest.point()
 }
 
+// The code and its claims share the reach, so this holds both to the number that's promised.
+claim reach == 2048
+
 // A rotation that's a hair off such a turn takes a cell near the pivot to the same place.
 pub fn a_hair_off_a_turn_changes_nothing(
   matrix: Matrix,
@@ -78,10 +80,10 @@ pub fn a_hair_off_a_turn_changes_nothing(
   from: Point,
   nearest: Stop,
 ) -> Bool {
-  proved require matrix.near_turn() is some(near)
+  proved require NearTurn.of(matrix) is some(near)
     and is_turn_by(degrees, near.quarters)
     and is_nearest_to_turned(nearest, from, near.quarters, pivot, target)
-  proved require is_near_pivot(from, pivot)
+  proved require is_in_reach(from, pivot)
 
   claim succeeds and result
 

@@ -8,19 +8,11 @@
 
 import big { Integer }
 import ./exact { is_nearest, places }
-import ./factor { break_even }
-import ./matrix { NearTurn }
 import ./position { Spot }
 import ./steps {
   Fraction, Point, Slope, Step, Stop, Wide, destination, is_lone_turn, last_stop, one_after_another,
-  only_the_turn_shows, point_at, scale, turned, turns_within,
+  point_at, scale, turned,
 }
-
-// This many lines on each side of the pivot's cell stay still under a steady shear. That's one more
-// than is promised, so that the inverse plan has as many on each side of its own pivot.
-const steady_reach = 2049
-
-type Slight = Int where -scale / 1_000_000 <= it <= scale / 1_000_000
 
 // Some steps, and the shift that follows them.
 pub data Route { steps: List<Step>, shift: Stop }
@@ -58,31 +50,6 @@ pub fn aimed(factoring: [Step], pivot: Spot, target: Spot) -> Route? {
   x = try Wide.of(try nearest(target.x.sub(center.x)).to_int())
   y = try Wide.of(try nearest(target.y.sub(center.y)).to_int())
   Route { steps, shift: Stop { x, y } }
-}
-
-// The routes for a rotation that's a hair off a quarter turn. Near the pivot, each is just that
-// turn. Shears that only slide distant lines may come before it, to follow the angle out there.
-pub fn steady_routes(near: NearTurn, pivot: Spot, target: Spot) -> List<Route> {
-  claim every route in result { route.is_steady(near.quarters, pivot, target) }
-
-  turn: List<Step> = if near.quarters == 0 { [] } else { [:turn(near.quarters)] }
-  shift =
-    (aimed(turn, pivot, target) else panic("a turn leaves the pivot within a few cells")).shift
-
-  // From the goal, the turn and its shift would take the pivot right to the target.
-  unshifted = Spot { x: less_cells(target.x, shift.x), y: less_cells(target.y, shift.y) }
-  goal = if turn is [step] { after(unshifted, step.inverse()) } else { unshifted }
-  rows = steady(near.xy, pivot.y, goal.x.sub(pivot.x))
-  columns = steady(near.yx, goal.x, goal.y.sub(pivot.y))
-
-  // As in factor.stet, a slight enough slope may cost less to drop than to round.
-  [1.0, break_even, 1.0 / F64(scale)].map(least => {
-    var shears = List<Step>()
-    if rows.float().abs() >= least { shears.push(:slide_rows(rows)) }
-    if columns.float().abs() >= least { shears.push(:slide_columns(columns)) }
-    proof only_the_turn_shows(shears, turn, near.quarters, steady_reach)
-    Route { steps: shears + turn, shift }
-  })
 }
 
 // All the steps for a pivot and a target that have the route's fractions and these whole parts.
@@ -139,21 +106,6 @@ fn about(slope: Slope, line: Integer, nudge: Integer) -> Slope? {
   Slope { ..even, offset: offset.to_int() else panic("it's at most half a cell") }
 }
 
-// A slight slope, with the offset that comes nearest to sliding this line by the nudge, of those
-// that leave every line near the pivot where it is.
-fn steady(steepness: F64, line: Integer, nudge: Integer) -> Slope {
-  claim result.is_still_within(steady_reach)
-
-  // It's even, as in `about`.
-  half = Slight((steepness * F64(scale / 2)).to_int() else panic("it's slight"))
-  slope = Slope { whole: 0, fraction: 2 * half }
-  if half == 0 { return slope }
-  offset = nudge.sub(slide(slope, line)).mul_int(scale).shr(places).to_int()
-    else panic("it's about half a cell at most")
-  room = scale / 2 - 1 - slope.fraction.abs() * steady_reach
-  Slope { ..slope, offset: offset.clamp(-room, room) }
-}
-
 // Where the steps take a center, if those that round shear about it and don't nudge it.
 fn carried(center: Spot, steps: [Step]) -> Spot {
   var spot = center
@@ -165,7 +117,7 @@ fn carried(center: Spot, steps: [Step]) -> Spot {
 }
 
 // Where a step takes a spot, without rounding it to a cell.
-fn after(take spot: Spot, step: Step) -> Spot {
+pub fn after(take spot: Spot, step: Step) -> Spot {
   Spot { x, y } = take spot
   match step {
     :turn(1) => Spot { x: y.neg(), y: x }
@@ -178,7 +130,8 @@ fn after(take spot: Spot, step: Step) -> Spot {
   }
 }
 
-fn slide(slope: Slope, line: Integer) -> Integer {
+// How far a shear slides the line at this coordinate, without rounding it to a cell.
+pub fn slide(slope: Slope, line: Integer) -> Integer {
   offset = scaled(Integer.from_int(1).shl(places), slope.offset)
   line.mul_int(slope.whole).add(scaled(line, slope.fraction)).add(offset)
 }
@@ -192,10 +145,6 @@ fn nearest(length: Integer) -> Integer {
   claim is_nearest(result.value(), length.value())
 
   length.shr(places - 1).add_int(1).shr(1)
-}
-
-fn less_cells(length: Integer, cells: Int) -> Integer {
-  length.sub(Integer.from_int(cells).shl(places))
 }
 
 // The direction in which a shear slides, as a vector of length 1 in any unit.
@@ -217,11 +166,6 @@ pub spec fn Route.destination(self, start: Point, end: Point, from: Point) -> Po
 // Whether it's just a turn, and the shift for that turn.
 pub spec fn Route.is_turn(self, quarters: Int, pivot: Spot, target: Spot) -> Bool {
   is_lone_turn(@steps, quarters) and @has_shift_for(quarters, pivot, target)
-}
-
-// Whether it does the same as that, to the cells that are within reach of the start.
-pub spec fn Route.is_steady(self, quarters: Int, pivot: Spot, target: Spot) -> Bool {
-  turns_within(@steps, quarters, steady_reach) and @has_shift_for(quarters, pivot, target)
 }
 
 // Whether its shift is the one that leaves the pivot nearest to the target after this turn.

@@ -39,7 +39,7 @@ pub fn Slope.float(self) -> F64 { F64(@whole) + F64(@fraction) / F64(scale) }
 // How many cells the row or column with this number slides. A half rounds the way that the
 // fraction slides it, so that the opposite slope slides it back by exactly as much. With no offset,
 // that's away from zero.
-fn Slope.slide(self, line: Wide) -> i128 {
+pub fn Slope.slide(self, line: Wide) -> i128 {
   // Taking the sign from the factors is faster than waiting for their product.
   bias: Int = @offset + scale / 2 - Int((@fraction ^ line) < 0)
   i128(@whole) * line + ((i128(@fraction) * line + bias) >> 62)
@@ -162,27 +162,6 @@ pub spec fn is_lone_turn(steps: [Step], quarters: Int) -> Bool {
     steps.size == 0
   } else {
     steps.size == 1 and steps[0] is :turn(n) and n == quarters
-  }
-}
-
-// Whether the steps only turn the cells that are within this reach of (0, 0) on each axis.
-pub spec fn turns_within(steps: [Step], quarters: Int, reach: Int) -> Bool {
-  every from: Stop {
-    if from.x.abs() <= reach and from.y.abs() <= reach {
-      last_stop(steps, from) is some(to) and (to.x, to.y) == turned(from.x, from.y, quarters)
-    }
-  }
-}
-
-// Whether a shear by this slope takes no line within this reach of 0 as far as half a cell.
-pub spec fn Slope.is_still_within(self, reach: Int) -> Bool {
-  @whole == 0 and @offset.abs() + @fraction.abs() * reach < scale / 2
-}
-
-pub spec fn Step.is_still_within(self, reach: Int) -> Bool {
-  match self {
-    :slide_rows(slope) | :slide_columns(slope) => slope.is_still_within(reach)
-    else => false
   }
 }
 

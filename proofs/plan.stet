@@ -80,54 +80,32 @@ proof fn stated_bound_holds(
   }
 }
 
+// A lone turn takes every cell to the nearest place, and a near turn's route those in reach.
 proof fn turns_land_nearest(plan: Plan, trip: Trip) {
   require plan.follows(trip)
-  require every quarters in 0..4 {
-    if plan.matrix.is_turn(quarters) {
-      trip.route.is_turn(quarters, trip.start.fractions, trip.end.fractions)
-    }
-  }
 
   claim every quarters in 0..4 {
-    if plan.matrix.is_turn(quarters) { plan.turns_to_nearest(quarters) }
-  } by {
-    prove every from: Point {
+    every from: Point {
       every to: Stop {
-        if is_nearest_to_turned(to, from, quarters, plan.pivot, plan.target) {
+        if trip.only_turns(from, plan.pivot, quarters)
+            and is_nearest_to_turned(to, from, quarters, plan.pivot, plan.target) {
           plan.destination(from) == to.point()
         }
       }
-    } by {
-      if is_nearest_to_turned(to, from, quarters, plan.pivot, plan.target) {
-        turn_lands_nearest(trip, plan.pivot, plan.target, quarters, from, to)
-      }
+    }
+  } by {
+    if trip.only_turns(from, plan.pivot, quarters)
+        and is_nearest_to_turned(to, from, quarters, plan.pivot, plan.target) {
+      turn_lands_nearest(trip, plan.pivot, plan.target, quarters, from, to)
     }
   }
 }
 
-proof fn near_turns_land_nearest(plan: Plan, trip: Trip) {
-  require plan.follows(trip)
-  require if plan.matrix.near_turn() is some(near) {
-    trip.route.is_steady(near.quarters, trip.start.fractions, trip.end.fractions)
-  }
-
-  claim if plan.matrix.near_turn() is some(near) { plan.turns_to_nearest_near_pivot(near.quarters) }
-
-  if plan.matrix.near_turn() is some(near) {
-    prove every from: Point {
-      every to: Stop {
-        if is_near_pivot(from, plan.pivot)
-            and is_nearest_to_turned(to, from, near.quarters, plan.pivot, plan.target) {
-          plan.destination(from) == to.point()
-        }
-      }
-    } by {
-      if is_near_pivot(from, plan.pivot)
-          and is_nearest_to_turned(to, from, near.quarters, plan.pivot, plan.target) {
-        turn_lands_nearest(trip, plan.pivot, plan.target, near.quarters, from, to)
-      }
-    }
-  }
+// Whether all that the route does to this cell is a turn, and the shift for that turn.
+spec fn Trip.only_turns(self, from: Point, pivot: Position, quarters: Int) -> Bool {
+  @route.is_turn(quarters, @start.fractions, @end.fractions)
+    or (is_in_reach(from, pivot)
+      and acts_as_turn(@route, quarters, @start.fractions, @end.fractions))
 }
 
 proof fn turn_lands_nearest(
@@ -139,17 +117,15 @@ proof fn turn_lands_nearest(
   to: Stop,
 ) {
   require pivot.has_parts(trip.start), target.has_parts(trip.end), 0 <= quarters < 4
-  require trip.route.is_turn(quarters, trip.start.fractions, trip.end.fractions)
-    or (is_near_pivot(from, pivot)
-      and trip.route.is_steady(quarters, trip.start.fractions, trip.end.fractions))
+  require trip.only_turns(from, pivot, quarters)
   require is_nearest_to_turned(to, from, quarters, pivot, target)
 
   claim trip.route.destination(trip.start.cell, trip.end.cell, from) == to.point()
 
   Trip { start, route, .. } = trip
   (x, y) = turned(from.x - start.cell.x, from.y - start.cell.y, quarters)
-  prove if is_near_pivot(from, pivot) {
-    (from.x - start.cell.x).abs() <= 2048 and (from.y - start.cell.y).abs() <= 2048
+  prove if is_in_reach(from, pivot) {
+    (from.x - start.cell.x).abs() <= reach and (from.y - start.cell.y).abs() <= reach
   }
 
   prove last_stop(route.steps, Stop { x: from.x - start.cell.x, y: from.y - start.cell.y })

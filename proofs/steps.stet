@@ -27,43 +27,6 @@ pub proof fn one_after_another(first: [Step], second: [Step], from: Stop) {
   }
 }
 
-pub proof fn only_the_turn_shows(shears: [Step], turn: [Step], quarters: Int, reach: Int) {
-  require every shear in shears { shear.is_still_within(reach) }
-  require is_lone_turn(turn, quarters)
-
-  claim turns_within(shears + turn, quarters, reach)
-
-  prove every from: Stop {
-    if from.x.abs() <= reach and from.y.abs() <= reach {
-      last_stop(shears + turn, from) == last_stop(turn, from)
-    }
-  } by {
-    if from.x.abs() <= reach and from.y.abs() <= reach {
-      stays_still(shears, reach, from)
-      one_after_another(shears, turn, from)
-    }
-  }
-}
-
-proof fn stays_still(shears: [Step], reach: Int, from: Stop) {
-  require every shear in shears { shear.is_still_within(reach) }
-  require from.x.abs() <= reach, from.y.abs() <= reach
-
-  claim last_stop(shears, from) == from
-
-  if shears.size > 0 {
-    if shears[0] is :slide_rows(slope) { slides_nowhere(slope, reach, from.y) }
-    if shears[0] is :slide_columns(slope) { slides_nowhere(slope, reach, from.x) }
-    stays_still(shears[1..], reach, from)
-  }
-}
-
-proof fn slides_nowhere(slope: Slope, reach: Int, line: Wide) {
-  require slope.is_still_within(reach), line.abs() <= reach
-
-  claim slope.slide(line) == 0
-}
-
 proof fn step_is_undone(step: Step, from: Stop) {
   claim if step.move(from) is some(to) { step.inverse().move(to) == from }
 
