@@ -37,8 +37,10 @@ fn form(per_x: Binary, per_y: Binary, shift: Size) -> Form {
 // The map about a pivot, which it takes to the target.
 pub fn ideal_about(matrix: Matrix, pivot: Spot, target: Spot) -> Ideal {
   claim is_exactly(result, matrix, pivot, target)
+  claim if pivot.is_zero() and target.is_zero() { result == ideal_of(matrix) }
 
   ideal = ideal_of(matrix)
+  if pivot.is_zero() and target.is_zero() { return ideal }
   x = offset_for(ideal.x, ideal.unit, pivot, target.x)
   y = offset_for(ideal.y, ideal.unit, pivot, target.y)
 

@@ -1,7 +1,5 @@
 // The linear maps that plans approximate.
 
-part proofs/matrix
-
 import ./exact { exact_value, exactly, known_values, negation_is_exact, one }
 import ./position { Position, origin }
 import ./steps { Point }

@@ -1,20 +1,23 @@
-// Chooses the steps for a map, and says how well they follow it.
+// Makes the plan for a map, from the route that choice.stet picks, and says how well it follows the
+// map.
 
 part moves, words, proofs/plan
 
+import big { Integer }
 import ./bound { Ideal, is_bound, squared_error }
+import ./choice { choose, distance_for, is_sound }
 import ./distance { covers, stated_distance }
-import ./exact { exact_value, is_nearest, one }
-import ./factor { factorings, has_lone_turn }
-import ./ideal { bound_carries_over, ideal_about, ideal_of, is_exactly }
-import ./matrix { BadMap, Matrix, is_turn_by, lands_on_a_column }
+import ./exact { exact_value, is_nearest, known_values, one }
+import ./ideal { bound_carries_over, ideal_about, is_exactly }
+import ./matrix { BadMap, Matrix, is_turn_by }
 import ./near_turn { NearTurn, acts_as_turn, is_in_reach, reach }
-import ./position { Parts, Position, Spot, keeps_fractions, origin, origin_has_no_parts }
-import ./route { Route, aimed }
-import ./search { searched }
+import ./position {
+  Parts, Position, has_only_fractions, keeps_fractions, origin, origin_cell, origin_has_no_parts,
+}
+import ./route { Route }
 import ./steps {
-  Point, Slope, Step, Stop, are_inverses, destination, has_no_shift, inverse, inverse_restores,
-  is_lone_turn, last_stop, move, never_collide, point_at, scale, turned,
+  Point, Slope, Step, Stop, are_inverses, destination, inverse, inverse_restores, is_lone_turn,
+  last_stop, move, never_collide, point_at, scale, turned,
 }
 
 // A way to move every cell of the grid to a place of its own, near its ideal position, which is
@@ -84,21 +87,24 @@ pub fn Plan.of(matrix: Matrix, pivot: Position = origin, target: Position? = non
 
   landing = target else pivot
   if problem(matrix, pivot, landing) is some(reason) { fail reason }
-  if pivot.is_origin() and landing.is_origin() and NearTurn.of(matrix) is none {
-    plan = about_origin(matrix)
-    proof origin_has_no_parts()
-    spec route = Route { steps: plan.steps, shift: Stop { x: 0, y: 0 } }
-    spec trip = Trip { start: origin.split(), route, end: origin.split() }
-    prove plan.follows(trip)
-    proof turns_land_nearest(plan, trip)
-    return plan
-  }
 
   // The whole parts only add shifts, so a sprite comes out the same wherever it sits.
   (start, end) = (pivot.split(), landing.split())
-  route = best_route(matrix, start.fractions, end.fractions)
-  plan = measured(matrix, route.between(start.cell, end.cell), pivot, landing)
-  spec trip = Trip { start, route, end }
+  choice = choose(matrix, start.fractions, end.fractions)
+  steps = choice.route.between(start.cell, end.cell)
+
+  // Measuring is most of the work, and with no whole parts, ranking has already done it.
+  known = if start.cell == origin_cell and end.cell == origin_cell { choice.distance } else { none }
+  proof {
+    if known is not none {
+      has_only_fractions(pivot, start)
+      has_only_fractions(landing, end)
+    }
+  }
+
+  plan = measured(matrix, steps, pivot, landing, known)
+  proof origin_has_no_parts()
+  spec trip = Trip { start, route: choice.route, end }
   prove plan.follows(trip)
   proof turns_land_nearest(plan, trip)
   plan
@@ -111,145 +117,27 @@ fn problem(matrix: Matrix, pivot: Position, target: Position) -> BadMap? {
   none
 }
 
-fn about_origin(matrix: Matrix) -> Plan {
-  proved require matrix.is_finite()
-
-  claim result.is_for(matrix, origin, origin) and result.is_best_about_origin()
-  claim every quarters in 0..4 {
-    if matrix.is_turn(quarters) { result.is_turn(quarters) }
-  }
-
-  plans = candidates(matrix).map(steps => measured(matrix, steps))
-
-  // A turn's own step is exact, so the best plan is too.
-  prove every quarters in 0..4 {
-    if matrix.is_turn(quarters) {
-      any plan in plans { plan.distance == 0.0 and plan.steps.size <= min(quarters, 1) }
-    }
-  }
-
-  best = plans.min_by(plan => (plan.max_error(), plan.steps.size))
-    else panic("the shears fit when the largest entry is the middle slope")
-  prove every quarters in 0..4 {
-    if matrix.is_turn(quarters) { best.is_turn(quarters) }
-  } by {
-    prove best.distance == 0.0 and best.steps.size <= min(quarters, 1)
-    only_the_turn_is_as_good(best, quarters)
-  }
-
-  best
-}
-
-// The factorings that are tried. The search can't improve on a rotation or a whole matrix.
-fn candidates(matrix: Matrix, has_fractions: Bool = false) -> List<List<Step>> {
-  claim every steps in factorings(matrix) { result.has(steps) }
-  claim if matrix.is_whole() or matrix.is_rotation() { result == factorings(matrix) }
-  claim every quarters in 0..4 {
-    if matrix.is_turn(quarters) {
-      (every steps in result { has_no_shift(steps) }) and has_lone_turn(result, quarters)
-    }
-  }
-
-  usual = factorings(matrix)
-  if matrix.is_whole() or matrix.is_rotation() { return usual }
-  steps = searched(matrix) else return usual
-
-  // It takes two shears that round to absorb fractions, and missing those could outweigh the gain.
-  if has_fractions and steps.count(step => step.rounds()) < 2 { return usual }
-
-  // Factorings are ranked near (0, 0), where a narrow win could be a loss for a distant target.
-  // The last ones are the straightest, and so the likeliest to be as good.
-  worst = worst_for_any_target(matrix, steps)
-  as_good = usual.find_last_where(other => measured(matrix, other).max_error() <= worst)
-  if as_good is none { usual + [steps] } else { usual }
-}
-
-// The most that the steps would state with a whole target. That's at a corner of the range, and
-// opposite corners are alike.
-fn worst_for_any_target(matrix: Matrix, steps: [Step]) -> F64 {
-  var worst = 0.0
-  for y in [i32.min_value(), i32.max_value()] {
-    corner = Stop { x: i32.min_value(), y }
-    target = Position { x: F64(corner.x), y: F64(corner.y) }
-    worst = max(worst, measured(matrix, steps + [:shift(corner)], origin, target).max_error())
-  }
-
-  worst
-}
-
-// Chooses the route for the fractions of a pivot and a target.
-fn best_route(matrix: Matrix, pivot: Spot, target: Spot) -> Route {
-  proved require matrix.is_finite()
-
-  claim if NearTurn.of(matrix) is some(near) {
-    is_least(result, near.routes(pivot, target), ideal_about(matrix, pivot, target))
-  } else if pivot.is_zero() and target.is_zero() {
-    result.steps == about_origin(matrix).steps and result.shift == Stop { x: 0, y: 0 }
-  } else if matrix.is_whole() {
-    aimed(about_origin(matrix).steps, pivot, target) == result
-  } else {
-    is_least(result, routes(matrix, pivot, target), ideal_about(matrix, pivot, target))
-  }
-
-  claim every quarters in 0..4 {
-    if matrix.is_turn(quarters) { result.is_turn(quarters, pivot, target) }
-  }
-
-  claim if NearTurn.of(matrix) is some(near) { acts_as_turn(result, near.quarters, pivot, target) }
-
-  // Other routes might state a little less, but could tear a picture whose ideal positions are
-  // near halves.
-  if NearTurn.of(matrix) is some(near) {
-    return least(near.routes(pivot, target), ideal_about(matrix, pivot, target))
-  }
-
-  if pivot.is_zero() and target.is_zero() {
-    return Route { steps: about_origin(matrix).steps, shift: Stop { x: 0, y: 0 } }
-  }
-
-  // A whole matrix keeps its exact steps, so that every cell goes to the nearest place.
-  if matrix.is_whole() {
-    return aimed(about_origin(matrix).steps, pivot, target) else panic("the entries fit in 32 bits")
-  }
-
-  least(routes(matrix, pivot, target), ideal_about(matrix, pivot, target))
-}
-
-fn routes(matrix: Matrix, pivot: Spot, target: Spot) -> List<Route> {
-  candidates(matrix, has_fractions: true).filter_map(steps => aimed(steps, pivot, target))
-}
-
-// The route that would state the smallest distance, and of those the one with the fewest steps.
-fn least(routes: [Route], ideal: Ideal) -> Route {
-  claim is_least(result, routes, ideal)
-
-  ranked = routes.map(route => (rank(route, ideal), route))
-  best =
-    ranked.min_by(entry => entry.0) else panic("the best steps leave the pivot near the target")
-  best.1
-}
-
-fn rank(route: Route, ideal: Ideal) -> (F64, Int) {
-  spec placed = route.between(Point { x: 0, y: 0 }, Point { x: 0, y: 0 })
-
-  claim result.0.is_finite() and result.0 == stated_distance(squared_error(placed, ideal))
-  claim result.1 == placed.size
-
-  steps = route.between(Point { x: 0, y: 0 }, Point { x: 0, y: 0 })
-  (stated_distance(squared_error(steps, ideal)), steps.size)
-}
-
+// The plan that has these steps. Their distance is worked out, unless it's `known`.
 fn measured(
   matrix: Matrix,
   take steps: List<Step>,
-  pivot: Position = origin,
-  target: Position = origin,
+  pivot: Position,
+  target: Position,
+  known: F64? = none,
 ) -> Plan {
   require matrix.is_finite()
+  proved require if known is some(distance) {
+    is_sound(distance, steps, ideal_about(matrix, pivot.spot(), target.spot()))
+  }
 
   claim result.is_for(matrix, pivot, target) and result.steps == old steps
-  claim result.distance
-    == stated_distance(squared_error(old steps, ideal_for(matrix, pivot, target)))
+  claim if known is some(distance) {
+    result.distance == distance
+  } else {
+    result.distance
+      == stated_distance(squared_error(old steps, ideal_about(matrix, pivot.spot(), target.spot())))
+  }
+
   claim every quarters in 0..4 {
     if matrix.is_turn(quarters)
         and is_lone_turn(old steps, quarters)
@@ -259,23 +147,11 @@ fn measured(
     }
   }
 
-  ideal = ideal_for(matrix, pivot, target)
-  squared = squared_error(steps, ideal)
-  distance = stated_distance(squared)
-  proof stated_bound_holds(matrix, pivot, target, ideal, steps, squared.value(), distance)
+  ideal = ideal_about(matrix, pivot.spot(), target.spot())
+  distance = known else distance_for(steps, ideal)
+  proof stated_bound_holds(matrix, pivot, target, ideal, steps, distance)
+  proof known_values(0.0)
   Plan { matrix, pivot, target, steps, distance }
-}
-
-fn ideal_for(matrix: Matrix, pivot: Position, target: Position) -> Ideal {
-  claim is_exactly(result, matrix, pivot.spot(), target.spot())
-  claim every quarters in 0..4 {
-    if matrix.is_turn(quarters) and pivot.is_origin() and target.is_origin() {
-      result.is_turn(quarters)
-    }
-  }
-
-  if pivot.is_origin() and target.is_origin() { return ideal_of(matrix) }
-  ideal_about(matrix, pivot.spot(), target.spot())
 }
 
 // The plan that puts every cell back exactly, with the pivot and target swapped. Planning the
@@ -357,45 +233,21 @@ spec fn Plan.is_for(self, matrix: Matrix, pivot: Position, target: Position) -> 
 // for their whole parts, and it states what those steps are measured at.
 internal spec fn Plan.is_best(self) -> Bool {
   (any trip: Trip { @follows(trip) })
-    and @distance == stated_distance(squared_error(@steps, ideal_for(@matrix, @pivot, @target)))
+    and @distance
+      == stated_distance(squared_error(@steps, ideal_about(@matrix, @pivot.spot(), @target.spot())))
 }
 
 data Trip { start: Parts, route: Route, end: Parts }
 
 spec fn Plan.follows(self, trip: Trip) -> Bool {
   Trip { start, route, end } = trip
-  identical(route, route_for(@matrix, start.fractions, end.fractions))
+  identical(route, choose(@matrix, start.fractions, end.fractions).route)
     and @pivot.has_parts(start)
     and @target.has_parts(end)
     and @steps == route.between(start.cell, end.cell)
     and every from: Point {
       @destination(from) == route.destination(start.cell, end.cell, from)
     }
-}
-
-// A plan about (0, 0) seldom calls best_route, so this spells out what that would return.
-spec fn route_for(matrix: Matrix, pivot: Spot, target: Spot) -> Route {
-  if pivot.is_zero() and target.is_zero() and NearTurn.of(matrix) is none {
-    Route { steps: about_origin(matrix).steps, shift: Stop { x: 0, y: 0 } }
-  } else {
-    best_route(matrix, pivot, target)
-  }
-}
-
-// Whether it's one of its matrix's factorings, and none states a smaller distance, or the same one
-// in fewer steps.
-spec fn Plan.is_best_about_origin(self) -> Bool {
-  candidates(@matrix).has(@steps)
-    and identical(self, measured(@matrix, @steps))
-    and every steps in candidates(@matrix) { not measured(@matrix, steps).beats(self) }
-}
-
-spec fn is_least(best: Route, routes: [Route], ideal: Ideal) -> Bool {
-  routes.has(best) and every route in routes { not (rank(route, ideal) < rank(best, ideal)) }
-}
-
-spec fn Plan.beats(self, other: Plan) -> Bool {
-  @distance < other.distance or (@distance == other.distance and @steps.size < other.steps.size)
 }
 
 spec fn stays_within(

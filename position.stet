@@ -8,6 +8,7 @@ import ./steps { Point }
 pub data Position { x: F64, y: F64 }
 
 pub const origin = Position { x: 0.0, y: 0.0 }
+pub const origin_cell = Point { x: 0, y: 0 }
 
 // A position in the units of exact.stet, so that working with it rounds nothing.
 pub data Spot { x: Integer, y: Integer }
@@ -18,13 +19,6 @@ internal fn Position.is_in_range(self) -> Bool {
 
   (least, most) = (F64(i32.min_value()), F64(i32.max_value()))
   least <= @x <= most and least <= @y <= most
-}
-
-// This leaves out -0.0, so that a plan gives back the very floats that it was given.
-internal fn Position.is_origin(self) -> Bool {
-  claim result == identical(self, origin)
-
-  @x.bits() == 0 and @y.bits() == 0
 }
 
 internal fn Position.spot(self) -> Spot {
@@ -55,6 +49,8 @@ fn split(coordinate: F64) -> (i32, Integer) {
 
 pub fn Spot.is_zero(self) -> Bool { @x.is_zero() and @y.is_zero() }
 
+internal spec fn Position.is_origin(self) -> Bool { identical(self, origin) }
+
 internal spec fn Position.has_parts(self, parts: Parts) -> Bool {
   is_split(@x, parts.cell.x, parts.fractions.x) and is_split(@y, parts.cell.y, parts.fractions.y)
 }
@@ -74,6 +70,15 @@ pub proof fn origin_has_no_parts() {
   claim origin.split().cell == Point { x: 0, y: 0 } and origin.split().fractions.is_zero()
 
   known_values(0.0)
+}
+
+pub proof fn has_only_fractions(position: Position, parts: Parts) {
+  require position.has_parts(parts), parts.cell == origin_cell
+
+  claim position.spot() == parts.fractions
+
+  position.spot().x.equals_by_value(parts.fractions.x)
+  position.spot().y.equals_by_value(parts.fractions.y)
 }
 
 pub proof fn keeps_fractions(

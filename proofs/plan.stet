@@ -61,21 +61,25 @@ proof fn stated_bound_holds(
   target: Position,
   ideal: Ideal,
   steps: [Step],
-  squared: Int,
   distance: F64,
 ) {
-  require is_exactly(ideal, matrix, pivot.spot(), target.spot())
-  require is_bound(squared, steps, ideal), covers(distance, squared)
+  require is_exactly(ideal, matrix, pivot.spot(), target.spot()), is_sound(distance, steps, ideal)
 
   claim stays_within(distance, steps, matrix, pivot, target)
 
-  prove every from: Point {
-    if destination(steps, from) is some(to) {
-      matrix.is_within_about(pivot, target, distance, from, to)
+  prove every squared: Integer {
+    every from: Point {
+      if is_bound(squared.value(), steps, ideal)
+          and covers(distance, squared.value())
+          and destination(steps, from) is some(to) {
+        matrix.is_within_about(pivot, target, distance, from, to)
+      }
     }
   } by {
-    if destination(steps, from) is some(to) {
-      bound_carries_over(matrix, pivot, target, ideal, squared, distance, from, to)
+    if is_bound(squared.value(), steps, ideal)
+        and covers(distance, squared.value())
+        and destination(steps, from) is some(to) {
+      bound_carries_over(matrix, pivot, target, ideal, squared.value(), distance, from, to)
     }
   }
 }
@@ -149,21 +153,4 @@ proof fn shift_leads_to_nearest(
 
   claim to.x == offset.0 + trip.route.shift.x + trip.end.cell.x by { cases quarters }
   claim to.y == offset.1 + trip.route.shift.y + trip.end.cell.y
-}
-
-// Any other single step would misplace a neighbor of (0, 0).
-proof fn only_the_turn_is_as_good(plan: Plan, quarters: Int) {
-  require plan.pivot.is_origin(), plan.target.is_origin(), has_no_shift(plan.steps)
-  require plan.matrix.is_turn(quarters), plan.distance == 0.0, plan.steps.size <= min(quarters, 1)
-
-  claim is_lone_turn(plan.steps, quarters)
-
-  (right, below) = (Point { x: 1, y: 0 }, Point { x: 0, y: 1 })
-  if plan.destination(right) is some(to) {
-    lands_on_a_column(plan.matrix, quarters, plan.distance, right, to)
-  }
-
-  if plan.destination(below) is some(to) {
-    lands_on_a_column(plan.matrix, quarters, plan.distance, below, to)
-  }
 }
