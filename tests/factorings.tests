@@ -208,6 +208,16 @@ test "no factoring would give a rotation a smaller bound" {
   check_every_factoring(Matrix.rotation(F64(each(0..360)) / 4.0))
 }
 
+// After whole shears it's (1.9, -2, 0.5, 0), which takes only two shears that round.
+test "a map's best column may not be one of its shortest" {
+  expect Plan.of(Matrix { xx: 3.7, xy: 1.8, yx: 1.5, yy: 1.0 }).max_error() == 1.1181
+}
+
+// The first column plus twice the second is (1, 2), along which only one shear has to round.
+test "a map's best column may be reached by its first slope being whole" {
+  expect Plan.of(Matrix { xx: 0.95, xy: 0.025, yx: -0.1, yy: 1.05 }).max_error() == 1.1181
+}
+
 test "a map's best factoring may end with a whole matrix" {
   (matrix, most) = each(
     (Matrix { xx: 1.703, xy: 0.198, yx: -3.3045, yy: 0.203 }, 1.8386),
