@@ -29,14 +29,26 @@ proof fn only_the_turn_is_as_good(steps: [Step], ideal: Ideal, quarters: Int) {
 proof fn lands_exactly(ideal: Ideal, quarters: Int, from: Stop, to: Stop) {
   require 0 <= quarters < 4, ideal.is_turn(quarters), ideal.is_near(from, to, 0)
 
-  claim (to.x, to.y) == turned(from.x, from.y, quarters) by { cases quarters }
+  claim (to.x, to.y) == turned(from.x, from.y, quarters)
 
   unit = ideal.unit.value()
+  (x, y) = turned(from.x, from.y, quarters)
   both_are_zero(ideal.x.at(from) - unit * to.x, ideal.y.at(from) - unit * to.y)
+
+  // Without these, the search is long, and can fail when it's made again for an importer.
+  prove ideal.x.at(from) == unit * x and ideal.y.at(from) == unit * y by { cases quarters }
+  cancels(unit, x, to.x)
+  cancels(unit, y, to.y)
 }
 
 proof fn both_are_zero(x: Int, y: Int) {
   require x * x + y * y <= 0
 
   claim x == 0 and y == 0
+}
+
+proof fn cancels(unit: Int, a: Int, b: Int) {
+  require unit > 0, unit * a == unit * b
+
+  claim a == b
 }
