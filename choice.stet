@@ -159,8 +159,6 @@ fn best_of(routes: [Route], ideal: Ideal) -> Choice {
       is_lone_turn(best.route.steps, quarters)
     }
   } by {
-    prove any entry in ranked { entry.rank.0 == 0.0 and entry.rank.1 <= min(quarters, 1) }
-    prove best.rank.0 == 0.0 and best.rank.1 <= min(quarters, 1)
     only_the_turn_is_as_good(best.route.steps, ideal, quarters)
   }
 

@@ -95,6 +95,8 @@ pub fn Plan.of(matrix: Matrix, pivot: Position = origin, target: Position? = non
 
   // Measuring is most of the work, and with no whole parts, ranking has already done it.
   known = if start.cell == origin_cell and end.cell == origin_cell { choice.distance } else { none }
+
+  // Then the pivot and the target are their own fractions, so it was measured from the same ideal.
   proof {
     if known is not none {
       has_only_fractions(pivot, start)
@@ -105,7 +107,6 @@ pub fn Plan.of(matrix: Matrix, pivot: Position = origin, target: Position? = non
   plan = measured(matrix, steps, pivot, landing, known)
   proof origin_has_no_parts()
   spec trip = Trip { start, route: choice.route, end }
-  prove plan.follows(trip)
   proof turns_land_nearest(plan, trip)
   plan
 }

@@ -36,9 +36,12 @@ proof fn lands_exactly(ideal: Ideal, quarters: Int, from: Stop, to: Stop) {
   both_are_zero(ideal.x.at(from) - unit * to.x, ideal.y.at(from) - unit * to.y)
 
   // Without these, the search is long, and can fail when it's made again for an importer.
-  prove ideal.x.at(from) == unit * x and ideal.y.at(from) == unit * y by { cases quarters }
-  cancels(unit, x, to.x)
-  cancels(unit, y, to.y)
+  prove ideal.x.at(from) == unit * x and ideal.y.at(from) == unit * y by {
+    cases quarters  // In each, every entry is 0, the unit or its negative.
+  }
+
+  cancels(unit, x, to.x)  // The ideal's x is the unit times each of these.
+  cancels(unit, y, to.y)  // So is its y.
 }
 
 proof fn both_are_zero(x: Int, y: Int) {

@@ -34,8 +34,8 @@ proof fn stays_in_place(shears: [Step], from: Stop) {
   claim last_stop(shears, from) == from
 
   if shears.size > 0 {
-    if shears[0] is :slide_rows(slope) { slides_nowhere(slope, from.y) }
-    if shears[0] is :slide_columns(slope) { slides_nowhere(slope, from.x) }
+    if shears[0] is :slide_rows(slope) { slides_nowhere(slope, from.y) }     // Its row is in reach.
+    if shears[0] is :slide_columns(slope) { slides_nowhere(slope, from.x) }  // So is its column.
     stays_in_place(shears[1..], from)
   }
 }
