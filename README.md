@@ -189,7 +189,8 @@ Moving a grid takes about 30 ns a cell, or half a second for 4096 by 4096, with 
 While it's moved, a grid needs 12 bytes of scratch space for each place.
 
 ## What's proved
-Stet's prover has shown that these rules hold for every input, and not just for those that we tried:
+A test tries some inputs, but a proof covers all of those that it names. In short, these rules are
+proved:
 
 - No two cells land together, and none is lost or made up.
 - The inverse plan puts every cell back exactly.
